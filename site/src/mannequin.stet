@@ -1,0 +1,92 @@
+// One mannequin: its spring, its outstretched hand, and what the hand has caught.
+import ./props { Prop }
+import ./spring { Spring }
+import ./stage { Point, hand_level, times_cosine, times_sine }
+
+pub const arm_length = 78
+pub const hand_radius = 12
+
+// The hand's circle is seen from a little above, so it's drawn as an ellipse this deep.
+pub const hand_dip = 10
+
+// How far to a mannequin's left the end of its loose thread sticks out.
+const thread_length = 110
+
+// The woollens are gone after `wool` degrees, and the head comes off beyond `limit`.
+pub data Stand { x: Int, wool: Int, limit: Int } where 720 <= wool <= limit
+
+// `angle` is where the hand was, and so also how far the prop will be wound on.
+pub data Catch { prop: Prop, tick: Int, angle: Int }
+
+pub type Mannequin {
+  pub readonly stand: Stand,
+  pub readonly spring: Spring = Spring(),
+  pub readonly catches: List<Catch> = [],
+  pub readonly released_at: Int? = none,
+}
+  // The hand was touching each thing that it holds, at the tick when it caught it.
+  claim every caught in @catches { is_touching(@stand, caught.angle, caught.prop, caught.tick) }
+
+pub fn Mannequin.new(stand: Stand) -> Mannequin { Mannequin { stand } }
+
+pub fn Stand.hand(self, angle: Int) -> Point {
+  Point { x: @x + times_cosine(arm_length, angle), y: hand_level + times_sine(hand_dip, angle) }
+}
+
+pub fn is_touching(stand: Stand, angle: Int, prop: Prop, tick: Int) -> Bool {
+  prop.area(tick).touches_disc(stand.hand(angle), hand_radius)
+}
+
+pub fn Stand.can_reach(self, prop: Prop, tick: Int) -> Bool {
+  for angle in 0..360 by 15 {
+    if is_touching(self, angle, prop, tick) { return true }
+  }
+
+  false
+}
+
+pub fn Stand.loose_thread(self) -> Prop {
+  Prop { kind: :thread, route: :fixed(@x - thread_length) }
+}
+
+pub fn Mannequin.catch_of(self, prop: Prop) -> Catch? {
+  @catches.first_where(caught => caught.prop == prop)
+}
+
+pub fn Mannequin.has_head(self) -> Bool {
+  not @spring.is_released() or @spring.wound <= @stand.limit
+}
+
+pub fn Mannequin.wind(edit self, degrees: Int) { @spring.wind(degrees) }
+
+pub fn Mannequin.release(edit self, tick: Int) {
+  if @spring.phase != :winding { return }
+  @spring.release()
+  @released_at = tick
+}
+
+pub fn Mannequin.spin_back(edit self) -> Int { @spring.spin_back() }
+
+// The hand is open only while the mannequin spins back.
+pub fn Mannequin.grab(edit self, loose: [Prop], tick: Int) {
+  claim identical(self, Mannequin { ..old self, catches: @catches })
+  claim every caught in old @catches { @catches.has(caught) }
+
+  // Whatever it catches is one of these props, where the hand is now.
+  claim every caught in @catches {
+    (old @catches).has(caught)
+      or (loose.has(caught.prop) and caught.tick == tick and caught.angle == @spring.angle())
+  }
+
+  // Nothing that it touches gets away.
+  claim every prop in loose {
+    if @spring.phase == :spinning_back and is_touching(@stand, @spring.angle(), prop, tick) {
+      @catches.has(Catch { prop, tick, angle: @spring.angle() })
+    }
+  }
+
+  if @spring.phase != :spinning_back { return }
+  angle = @spring.angle()
+  touched = loose.filter(prop => is_touching(@stand, angle, prop, tick))
+  @catches.append(touched.map(prop => Catch { prop, tick, angle }))
+}
