@@ -1,0 +1,151 @@
+// A window in play: a row of mannequins, the props that pass them, and the dresser who pulls. It
+// moves in whole ticks, and its only input is whether the button is held.
+import ./mannequin { Catch, Mannequin, Stand }
+import ./props { Prop }
+import ./spring { full_turn }
+
+// The thread has some slack, so a stray tap doesn't use up a mannequin.
+const slack_ticks = 12
+
+// How far past a mannequin's limit the thread snaps, which ends a pull that's never let go.
+pub const snap_margin = full_turn
+
+const walking_speed = 6
+const standing_distance = 165
+
+pub type Dresser = ready | pulling(ticks: Int) | watching | fallen(tick: Int) | walking | finished
+
+pub type Display {
+  pub readonly mannequins: List<Mannequin>,
+  pub readonly props: List<Prop>,
+  pub readonly tick: Int = 0,
+  pub readonly dresser: Dresser = :ready,
+  pub readonly dresser_x: Int,
+  pub readonly has_dresser_fallen: Bool = false,
+  // The mannequin whose thread the dresser has, or is walking to.
+  pub readonly current: Int = 0,
+}
+  // No window is finished until each mannequin has spun back as far as it was wound.
+  claim if @dresser == :finished {
+    every mannequin in @mannequins {
+      mannequin.spring.phase == :spent and mannequin.spring.spun_back == mannequin.spring.wound
+    }
+  }
+
+pub fn Display.new(stands: [Stand], props: [Prop]) -> Display {
+  require not stands.is_empty()
+
+  Display {
+    mannequins: stands.map(stand => Mannequin(stand)),
+    props,
+    dresser_x: stands[0].x - standing_distance,
+  }
+}
+
+pub fn Display.is_finished(self) -> Bool { @dresser == :finished }
+
+// Which mannequin has this prop, and how it caught it.
+pub fn Display.captor_of(self, prop: Prop) -> (Int, Catch)? {
+  for index, mannequin in @mannequins {
+    if mannequin.catch_of(prop) is some(caught) { return (index, caught) }
+  }
+
+  none
+}
+
+pub fn Display.fresh_catches(self) -> List<Catch> {
+  @mannequins.flat_map(mannequin => mannequin.catches.filter(caught => caught.tick == @tick))
+}
+
+// What one mannequin could still catch. Silk pays out from a bolt, so each can have a length of it.
+pub fn Display.loose_props(self, index: Int) -> List<Prop> {
+  var loose = @props.filter(prop => prop.kind.is_silk() or @captor_of(prop) is none)
+  if @mannequins.get(index + 1) is some(neighbor) { loose.push(neighbor.stand.loose_thread()) }
+  loose.filter(prop => @mannequins[index].catch_of(prop) is none)
+}
+
+pub fn Display.is_snagged(self, index: Int) -> Bool {
+  @captor_of(@mannequins[index].stand.loose_thread()) is not none
+}
+
+pub fn Display.step(edit self, is_held: Bool) {
+  @tick += 1
+  @move_dresser(is_held)
+  for index in 0..@mannequins.size { @spin(index) }
+}
+
+fn Display.move_dresser(edit self, is_held: Bool) {
+  match @dresser {
+    :ready => if is_held { @dresser = :pulling(1) }
+    :pulling(ticks) => if is_held { @pull(ticks + 1) } else { @let_go() }
+    :watching | :fallen(_) => @look_for_work()
+    :walking => @walk()
+    :finished => return
+  }
+}
+
+fn Display.pull(edit self, ticks: Int) {
+  @dresser = :pulling(ticks)
+  if ticks <= slack_ticks { return }
+  edit mannequin = @mannequins[@current]
+  mannequin.wind(winding_speed(mannequin))
+  if mannequin.spring.wound >= mannequin.stand.limit + snap_margin {
+    mannequin.release(@tick)
+    @dresser = :fallen(@tick)
+    @has_dresser_fallen = true
+  }
+}
+
+// The spring stiffens as the wool runs out, which gives the player time to let go.
+fn winding_speed(mannequin: Mannequin) -> Int {
+  max(5, 17 - 11 * mannequin.spring.wound / mannequin.stand.wool)
+}
+
+fn Display.let_go(edit self) {
+  edit mannequin = @mannequins[@current]
+  mannequin.release(@tick)
+  @dresser = if mannequin.spring.is_released() { :watching } else { :ready }
+}
+
+fn Display.look_for_work(edit self) {
+  if @mannequins.any(mannequin => mannequin.spring.is_moving()) { return }
+  if @mannequins.find_where(mannequin => mannequin.spring.phase == :untouched) is some(next) {
+    @current = next
+    @dresser = :walking
+  } else {
+    @dresser = :finished
+  }
+}
+
+fn Display.walk(edit self) {
+  goal = @mannequins[@current].stand.x - standing_distance
+  @dresser_x = min(@dresser_x + walking_speed, goal)
+  if @dresser_x == goal { @dresser = :ready }
+}
+
+// A mannequin that has snagged its neighbor's thread winds that neighbor, degree for degree, and
+// lets it go on coming to rest. So one pull can run down a whole row.
+fn Display.spin(edit self, index: Int) {
+  degrees = @mannequins[index].spin_back()
+  if degrees == 0 { return }
+  next = index + 1
+  if next < @mannequins.size and @is_snagged(next) {
+    @mannequins[next].wind(degrees)
+    if @mannequins[index].spring.phase == :spent { @mannequins[next].release(@tick) }
+  }
+
+  loose = @loose_props(index)
+  @mannequins[index].grab(loose, @tick)
+}
+
+// The button is held on each tick after `press`, up to and including `release`.
+pub data Pull { press: Int, release: Int }
+
+pub fn is_held_after(pulls: [Pull], tick: Int) -> Bool {
+  pulls.any(pull => pull.press <= tick < pull.release)
+}
+
+// Plays these pulls until the window is finished, or until `last_tick` if that's sooner.
+pub fn Display.play(edit self, pulls: [Pull], last_tick: Int = 6000) {
+  while @tick < last_tick and not @is_finished() { @step(is_held_after(pulls, @tick)) }
+}
