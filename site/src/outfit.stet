@@ -1,0 +1,52 @@
+// What a mannequin is wearing, which follows from how it was spun and what it caught.
+import json { Json }
+import ./mannequin { Mannequin }
+import ./props { Kind }
+import ./spring { full_turn }
+
+// A sweater unravels from the hem up, and its last two rows are the sleeves.
+pub const sweater_rows = 8
+pub const sleeve_rows = 2
+
+// A dress is wound on from the hem up, too.
+pub const dress_patches = 6
+
+pub data Outfit { wool_rows: Int, patches: Int, has_head: Bool = true, accidents: List<Kind> = [] }
+  where 0 <= wool_rows <= sweater_rows and 0 <= patches <= dress_patches
+
+Outfit is Json
+
+pub fn Outfit.worn_by(mannequin: Mannequin) -> Outfit {
+  // Too little pull always leaves some wool, and too much always costs the head.
+  claim (result.wool_rows > 0) == (mannequin.spring.wound < mannequin.stand.wool)
+  claim if mannequin.spring.is_released() {
+    result.has_head == (mannequin.spring.wound <= mannequin.stand.limit)
+  }
+
+  // It never wears anything that it didn't catch.
+  claim if result.patches > 0 { mannequin.catches.any(caught => caught.prop.kind.is_silk()) }
+  claim every kind in result.accidents { mannequin.catches.any(caught => caught.prop.kind == kind) }
+
+  wool = mannequin.stand.wool
+  Outfit {
+    wool_rows: sweater_rows - min(sweater_rows, mannequin.spring.wound * sweater_rows / wool),
+    patches: patches_on(mannequin),
+    has_head: mannequin.has_head(),
+    accidents: mannequin.catches.map(caught => caught.prop.kind).filter(kind => kind.is_accident()),
+  }
+}
+
+// A dress takes a turn less than the sweater did, since the hand may need a turn to find the silk.
+fn patches_on(mannequin: Mannequin) -> Int {
+  silk = mannequin.catches.first_where(caught => caught.prop.kind.is_silk()) else return 0
+  wound_on = silk.angle - mannequin.spring.angle()
+  (wound_on * dress_patches / (mannequin.stand.wool - full_turn)).clamp(0, dress_patches)
+}
+
+pub fn Outfit.is_well_pulled(self) -> Bool { @wool_rows == 0 and @has_head }
+
+pub fn Outfit.is_dressed(self) -> Bool { @patches == dress_patches }
+
+pub fn Outfit.is_perfect(self) -> Bool {
+  @is_well_pulled() and @is_dressed() and @accidents.is_empty()
+}
