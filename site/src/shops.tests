@@ -1,0 +1,18 @@
+import ./stage
+
+test "a crossing prop starts and ends out of sight" {
+  for shop in Shop.all {
+    for prop in shop.props() {
+      :crossing(from, to) = prop.route else continue
+      expect min(from, to) + prop.kind.half_width < stage.left_edge
+      expect max(from, to) - prop.kind.half_width > stage.right_edge
+    }
+  }
+}
+
+test "every window repeats within 18 seconds" {
+  expect Shop.all.all(shop => shop.props().all(prop => 1080 % prop.lap == 0))
+}
+
+expect Shop.thimble.next() == Shop.jubilee
+expect Shop.emporium.next() is none
