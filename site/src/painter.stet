@@ -1,0 +1,127 @@
+// Puts glass on a canvas.
+import browser
+import ./art/glass { Glass, Piece }
+import ./art/shapes { Spot, between, bounds, scatter }
+import ./art/tints
+import ./stage
+
+const lead_width = 2.6
+const typeface = `"Palatino Linotype", Palatino, "Book Antiqua", Georgia, "Liberation Serif", serif`
+
+pub type Pen = CanvasRenderingContext2D
+
+// Wipes a canvas and makes it `pixels` wide. The pen draws in the stage's units.
+pub fn pen_for(canvas: HTMLCanvasElement, pixels: Int) -> Pen? {
+  canvas.width = pixels
+  canvas.height = pixels * stage.height / stage.width
+  pen = try canvas.get_context("2d")
+  scale = F64(pixels) / F64(stage.width)
+  pen.scale(scale, scale)
+  pen.line_join = :round
+  pen.line_cap = :round
+  pen.text_align = :center
+  pen.text_baseline = :middle
+  pen
+}
+
+// A pen for a canvas that isn't on the page.
+pub fn spare_pen(pixels: Int) -> Pen? { pen_for(document.create_element("canvas"), pixels) }
+
+pub fn stamp(
+  pen: Pen,
+  layer: Pen,
+  opacity: F64 = 1,
+  blend: GlobalCompositeOperation = :source_over,
+) {
+  pen.save()
+  pen.global_alpha = opacity
+  pen.global_composite_operation = blend
+  pen.draw_image(layer.canvas, 0, 0, stage.width, stage.height)
+  pen.restore()
+}
+
+pub fn paint(pen: Pen, glass: Glass) {
+  for piece in glass.pieces {
+    match piece.finish {
+      :pane => glaze(pen, piece)
+      :paint => fill(pen, piece, 1)
+      :light(strength) => fill(pen, piece, strength)
+      :line(width) => {
+        follow(pen, piece.outline)
+        stroke(pen, piece.tint.css(), width)
+      }
+      :lettering(words, size) => letter(pen, piece, words, size)
+    }
+  }
+}
+
+fn follow(pen: Pen, outline: [Spot]) {
+  pen.begin_path()
+  for spot in outline { pen.line_to(spot.0, spot.1) }
+}
+
+fn fill(pen: Pen, piece: Piece, opacity: F64) {
+  follow(pen, piece.outline)
+  pen.fill_style = piece.tint.css(opacity: opacity)
+  pen.fill()
+}
+
+fn stroke(pen: Pen, color: Str, width: F64) {
+  pen.stroke_style = color
+  pen.line_width = width
+  pen.stroke()
+}
+
+const lead_color = tints.lead.css()
+
+// A pane is brightest near its middle and deepens toward the lead, as if lit from behind.
+fn glaze(pen: Pen, piece: Piece) {
+  (low, high) = bounds(piece.outline)
+  (x, y) = between(low, high, 0.42)
+  glow = pen.create_radial_gradient(x, y, 0, x, y, 1 + 0.62 * max(high.0 - low.0, high.1 - low.1))
+  depth = min(11, piece.tint.lightness * 0.24)
+  glow.add_color_stop(0, piece.tint.lighter(depth).css())
+  glow.add_color_stop(1, piece.tint.darker(depth).css())
+  follow(pen, piece.outline)
+  pen.close_path()
+  pen.fill_style = glow
+  pen.fill()
+  stroke(pen, lead_color, lead_width)
+}
+
+fn letter(pen: Pen, piece: Piece, words: Str, size: F64) {
+  (low, high) = bounds(piece.outline)
+  (x, y) = between(low, high, 0.5)
+  pen.font = "small-caps bold {size}px {typeface}"
+  pen.fill_style = piece.tint.css()
+  pen.fill_text(words, x, y + 1, max_width: high.0 - low.0)
+}
+
+// Adds the streaks and bubbles of handmade glass to whatever has been painted.
+pub fn weather(pen: Pen) {
+  pen.save()
+  pen.global_composite_operation = :source_atop
+  for flaw in 0..2400 {
+    (x, y) = (scatter(flaw * 3) * F64(stage.width), scatter(flaw * 3 + 1) * F64(stage.height))
+    size = scatter(flaw * 3 + 2)
+    pen.begin_path()
+    if flaw % 3 == 0 {
+      pen.arc(x, y, 0.5 + size, 0, 7)
+      pen.fill_style = "rgb(255 255 255 / 0.13)"
+    } else {
+      pen.ellipse(x, y, 10 + size * 40, 1 + size * 5, size - 1.2, 0, 7)
+      pen.fill_style = if flaw % 3 == 1 { "rgb(255 255 255 / 0.022)" } else { "rgb(0 0 20 / 0.06)" }
+    }
+
+    pen.fill()
+  }
+
+  pen.restore()
+}
+
+// Lets the light spill over the lead, by laying a small, blurred copy of the picture on top of it.
+pub fn bloom(pen: Pen, small: Pen) {
+  small.filter = "blur(3px) contrast(1.5) saturate(1.4)"
+  stamp(small, pen, blend: :copy_value)
+  stamp(pen, small, opacity: 0.36, blend: :screen)
+}
