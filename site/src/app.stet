@@ -1,8 +1,9 @@
 import browser
 import ./screen { Screen }
+import ./shops { Shop }
 
 fn show(canvas: HTMLCanvasElement) {
-  if Screen.open(canvas, 1280, :thimble) is some(opened) { opened.draw() }
+  if Screen.open(canvas, 1280, :thimble) is some(opened) { opened.draw(Shop.thimble.open()) }
 }
 
 view Page() {

@@ -1,6 +1,6 @@
 import test_tabs { css, open_tab }
 
 test "the first window's sky is blue" with test_tabs {
-  sky = open_tab("/").color_at(css("canvas"), 640, 280)
+  sky = open_tab("/").color_at(css("canvas"), 400, 280)
   expect sky.b > 2 * sky.r
 }

@@ -29,12 +29,13 @@ pub type Mannequin {
 
 pub fn Mannequin.new(stand: Stand) -> Mannequin { Mannequin { stand } }
 
-pub fn Stand.hand(self, angle: Int) -> Point {
-  Point { x: @x + times_cosine(arm_length, angle), y: hand_level + times_sine(hand_dip, angle) }
+// The middle of the hand, for a mannequin that stands at x.
+pub fn hand_at(x: Int, angle: Int) -> Point {
+  Point { x: x + times_cosine(arm_length, angle), y: hand_level + times_sine(hand_dip, angle) }
 }
 
 pub fn is_touching(stand: Stand, angle: Int, prop: Prop, tick: Int) -> Bool {
-  prop.area(tick).touches_disc(stand.hand(angle), hand_radius)
+  prop.area(tick).touches_disc(hand_at(stand.x, angle), hand_radius)
 }
 
 pub fn Stand.can_reach(self, prop: Prop, tick: Int) -> Bool {

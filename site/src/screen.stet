@@ -1,7 +1,9 @@
 // Draws whole frames. What never moves is painted once, and kept.
 import browser
 import ./art/glass { Glass }
+import ./art/scene
 import ./art/shopfront
+import ./display { Display }
 import ./painter { Pen, paint, spare_pen, stamp }
 import ./shops { Shop }
 
@@ -25,8 +27,9 @@ fn layer(glass: Glass, pixels: Int) -> Pen? {
   pen
 }
 
-pub fn Screen.draw(self) {
+pub fn Screen.draw(self, display: Display) {
   stamp(@pen, @backdrop)
+  paint(@pen, scene.figures(display))
   stamp(@pen, @facade)
   painter.bloom(@pen, @small)
 }

@@ -21,6 +21,8 @@ pub const skin = hsl(24, 82, 76)
 pub const tan = hsl(24, 58, 54)
 pub const wood = hsl(30, 66, 46)
 pub const gold = hsl(44, 98, 56)
+pub const halo = hsl(47, 100, 57)
+pub const plaster = hsl(34, 64, 72)
 pub const ruby = hsl(352, 86, 47)
 pub const sapphire = hsl(220, 84, 50)
 pub const emerald = hsl(152, 74, 36)
@@ -29,6 +31,7 @@ pub const plum = hsl(288, 56, 42)
 pub const snow = hsl(212, 66, 86)
 pub const ice = hsl(202, 62, 66)
 pub const slate = hsl(222, 24, 52)
+pub const wool = hsl(206, 40, 84)
 
 pub const rose = hsl(334, 96, 66)
 pub const daffodil = hsl(52, 100, 60)
