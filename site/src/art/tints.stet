@@ -23,6 +23,7 @@ pub const wood = hsl(30, 66, 46)
 pub const gold = hsl(44, 98, 56)
 pub const halo = hsl(47, 100, 57)
 pub const plaster = hsl(34, 64, 72)
+pub const tweed = hsl(36, 94, 54)
 pub const ruby = hsl(352, 86, 47)
 pub const sapphire = hsl(220, 84, 50)
 pub const emerald = hsl(152, 74, 36)
