@@ -1,13 +1,76 @@
+// The page: a canvas, the one button, and the way to each shop.
 import browser
+import ./game
 import ./screen { Screen }
 import ./shops { Shop }
 
-fn show(canvas: HTMLCanvasElement) {
-  if Screen.open(canvas, 1280, :thimble) is some(opened) { opened.draw(Shop.thimble.open()) }
+fn animate(canvas: HTMLCanvasElement) {
+  var opened: Screen? = none
+  var last_frame = await Window.next_frame()
+  loop {
+    screen.refit(edit opened, canvas, game.session.shop)
+    if edit opened is some(ready) { ready.draw(game.session) }
+    now = await Window.next_frame()
+    game.advance(now - last_frame)
+    last_frame = now
+  }
+}
+
+// Space is the button wherever the focus is, and Enter is left to work the other controls.
+fn key_down(event: KeyEvent, key: Str) {
+  if event.key != key { return }
+  event.prevent_default()
+  if not event.repeat { game.hold(:key(key)) }
+}
+
+fn key_up(event: KeyEvent) {
+  if event.key == " " { event.prevent_default() }
+  game.let_go(:key(event.key))
 }
 
 view Page() {
-  <main class="dark">
-    <canvas role="img" aria-label="A shop window" on.mount={show(element)}></canvas>
+  <main class="dark" on.keydown={key_down(event, " ")} on.keyup={key_up(event)}>
+    <header>
+      <h1>"Unwinding Winter"</h1>
+      <Street/>
+    </header>
+    // Having on.pointermove makes the pointer report its release even from outside.
+    <div
+      class="play"
+      on.pointerdown={if event.button == 0 { game.hold(:pointer(event.id)) }}
+      on.pointermove={}
+      on.pointerup={game.let_go(:pointer(event.id))}
+      on.pointercancel={game.let_go(:pointer(event.id))}
+      on.contextmenu.prevent={}
+    >
+      <div class="stage">
+        <canvas
+          role="img"
+          aria-label="The window of {game.session.shop.sign}"
+          on.mount={await animate(element)}
+        ></canvas>
+      </div>
+      <footer>
+        <p role="status">{game.session.shop.advice}</p>
+        <button class="pull" class.held={game.is_held} on.keydown={key_down(event, "Enter")}>
+          "Hold to pull"
+        </button>
+      </footer>
+    </div>
   </main>
+}
+
+view Street() {
+  <nav aria-label="Shops">
+    for shop in Shop.all {
+      <button
+        class="shop plain"
+        aria-label={shop.sign}
+        aria-current={shop == game.session.shop}
+        on.click={game.visit(shop)}
+      >
+        "{Int(shop) + 1}"
+      </button>
+    }
+  </nav>
 }

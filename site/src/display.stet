@@ -1,7 +1,7 @@
 // A window in play: a row of mannequins, the props that pass them, and the dresser who pulls. It
 // moves in whole ticks, and its only input is whether the button is held.
 import ./mannequin { Catch, Mannequin, Stand }
-import ./props { Prop }
+import ./props { Kind, Prop }
 import ./spring { full_turn }
 
 // The thread has some slack, so a stray tap doesn't use up a mannequin.
@@ -57,10 +57,19 @@ pub fn Display.fresh_catches(self) -> List<Catch> {
   @mannequins.flat_map(mannequin => mannequin.catches.filter(caught => caught.tick == @tick))
 }
 
-// What one mannequin could still catch. Silk pays out from a bolt, so each can have a length of it.
-pub fn Display.loose_props(self, index: Int) -> List<Prop> {
-  var loose = @props.filter(prop => prop.kind.is_silk() or @captor_of(prop) is none)
-  if @mannequins.get(index + 1) is some(neighbor) { loose.push(neighbor.stand.loose_thread()) }
+// Silk pays out from a bolt, so it goes on passing, and each mannequin can have a length of it.
+fn Display.passing(self) -> List<Prop> {
+  @props.filter(prop => prop.kind.is_silk() or @captor_of(prop) is none)
+}
+
+pub fn Display.within_reach(self, stand: Stand) -> List<Kind> {
+  @passing().filter(prop => stand.can_reach(prop, @tick)).map(prop => prop.kind)
+}
+
+// What one mannequin could still catch. The thread comes first, since the hand only brushes it.
+fn Display.loose_props(self, index: Int) -> List<Prop> {
+  var loose = @passing()
+  if @mannequins.get(index + 1) is some(neighbor) { loose.insert(0, neighbor.stand.loose_thread()) }
   loose.filter(prop => @mannequins[index].catch_of(prop) is none)
 }
 

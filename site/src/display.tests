@@ -1,4 +1,3 @@
-import ./props { Kind }
 import ./stage
 
 fn stands_at(places: [Int]) -> List<Stand> { places.map(x => Stand { x, wool: 1080, limit: 1400 }) }

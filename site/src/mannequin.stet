@@ -68,26 +68,22 @@ pub fn Mannequin.release(edit self, tick: Int) {
 
 pub fn Mannequin.spin_back(edit self) -> Int { @spring.spin_back() }
 
-// The hand is open only while the mannequin spins back.
+// The hand is open only while the mannequin spins back. It takes one thing at a tick, since of two
+// at once, one could hide the other.
 pub fn Mannequin.grab(edit self, loose: [Prop], tick: Int) {
+  spec before = old @catches
+  spec touches_any = loose.any(prop => is_touching(old @stand, (old @spring).angle(), prop, tick))
   claim identical(self, Mannequin { ..old self, catches: @catches })
-  claim every caught in old @catches { @catches.has(caught) }
-
-  // Whatever it catches is one of these props, where the hand is now.
-  claim every caught in @catches {
-    (old @catches).has(caught)
-      or (loose.has(caught.prop) and caught.tick == tick and caught.angle == @spring.angle())
-  }
-
-  // Nothing that it touches gets away.
-  claim every prop in loose {
-    if @spring.phase == :spinning_back and is_touching(@stand, @spring.angle(), prop, tick) {
-      @catches.has(Catch { prop, tick, angle: @spring.angle() })
+  claim if @spring.phase == :spinning_back and touches_any {
+    any prop in loose {
+      @catches == before + [Catch { prop, tick, angle: @spring.angle() }]
     }
+  } else {
+    @catches == before
   }
 
   if @spring.phase != :spinning_back { return }
   angle = @spring.angle()
-  touched = loose.filter(prop => is_touching(@stand, angle, prop, tick))
-  @catches.append(touched.map(prop => Catch { prop, tick, angle }))
+  touched = loose.first_where(prop => is_touching(@stand, angle, prop, tick)) else return
+  @catches.push(Catch { prop: touched, tick, angle })
 }

@@ -3,16 +3,27 @@ import browser
 import ./art/glass { Glass }
 import ./art/scene
 import ./art/shopfront
-import ./display { Display }
 import ./painter { Pen, paint, spare_pen, stamp }
+import ./session { Session }
 import ./shops { Shop }
 
 const bloom_pixels = 200
+const most_pixels = 2200
 
-pub type Screen { pen: Pen, backdrop: Pen, facade: Pen, small: Pen }
+pub type Screen { shop: Shop, pixels: Int, pen: Pen, backdrop: Pen, facade: Pen, small: Pen }
 
-pub fn Screen.open(canvas: HTMLCanvasElement, pixels: Int, shop: Shop) -> Screen? {
+// Makes a new screen if the shop or the canvas's size has changed.
+pub fn refit(edit screen: Screen?, canvas: HTMLCanvasElement, shop: Shop) {
+  pixels =
+    (F64(canvas.client_width) * window.device_pixel_ratio).to_int_clamped(bloom_pixels, most_pixels)
+  if screen is some(current) and current.shop == shop and current.pixels == pixels { return }
+  screen = open(canvas, pixels, shop)
+}
+
+fn open(canvas: HTMLCanvasElement, pixels: Int, shop: Shop) -> Screen? {
   Screen {
+    shop,
+    pixels,
     pen: try painter.pen_for(canvas, pixels),
     backdrop: try layer(shopfront.backdrop(shop), pixels),
     facade: try layer(shopfront.facade(shop), pixels),
@@ -27,9 +38,9 @@ fn layer(glass: Glass, pixels: Int) -> Pen? {
   pen
 }
 
-pub fn Screen.draw(self, display: Display) {
+pub fn Screen.draw(edit self, session: Session) {
   stamp(@pen, @backdrop)
-  paint(@pen, scene.figures(display))
+  paint(@pen, scene.figures(session.display))
   stamp(@pen, @facade)
   painter.bloom(@pen, @small)
 }

@@ -1,6 +1,6 @@
 // The eight windows of the street, in the order that they're played.
 import json { Json }
-import ./display { Display, Pull }
+import ./display { Display }
 import ./mannequin { Stand }
 import ./props { Kind, Lap, Prop, usual_lap }
 
@@ -37,7 +37,10 @@ fn Shop.stands(self) -> List<Stand> {
   }
 }
 
-fn row(places: [Int]) -> List<Stand> { places.map(x => Stand { x, wool: 1430, limit: 1760 }) }
+// A few degrees are lost at each snag, so those further down a row have a little less wool.
+fn row(places: [Int]) -> List<Stand> {
+  places.map(x => Stand { x, wool: if x == places[0] { 1440 } else { 1400 }, limit: 1760 })
+}
 
 fn Shop.props(self) -> List<Prop> {
   match self {

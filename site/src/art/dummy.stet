@@ -1,5 +1,5 @@
 // The picture of a mannequin, which stands on the origin.
-import ../mannequin { hand_at, hand_radius }
+import ../mannequin { Mannequin, hand_at, hand_radius }
 import ../outfit { Outfit, sleeve_rows }
 import ../stage
 import ./faces { Mood }
@@ -35,6 +35,11 @@ pub fn dummy(outfit: Outfit, posture: Posture) -> Glass {
   glass.add(sweater(outfit.wool_rows - sleeve_rows, angle))
   glass.add(before)
   glass
+}
+
+// Where a spot of this picture is in the window.
+pub fn on_stage(mannequin: Mannequin, spot: Spot) -> Spot {
+  (F64(mannequin.stand.x) + spot.0, F64(stage.floor) + spot.1)
 }
 
 // This asks the rules, so that the hand is drawn just where it catches things.
