@@ -1,6 +1,7 @@
 // A window in play: a row of mannequins, the props that pass them, and the dresser who pulls. It
 // moves in whole ticks, and its only input is whether the button is held.
 import ./mannequin { Catch, Mannequin, Stand }
+import ./outfit { Outfit }
 import ./props { Kind, Prop }
 import ./spring { full_turn }
 
@@ -43,6 +44,10 @@ pub fn Display.new(stands: [Stand], props: [Prop]) -> Display {
 }
 
 pub fn Display.is_finished(self) -> Bool { @dresser == :finished }
+
+pub fn Display.outfits(self) -> List<Outfit> {
+  @mannequins.map(mannequin => Outfit.worn_by(mannequin))
+}
 
 // Which mannequin has this prop, and how it caught it.
 pub fn Display.captor_of(self, prop: Prop) -> (Int, Catch)? {

@@ -1,7 +1,6 @@
 // How the master dresser plays each window. It's the evidence that each can be dressed perfectly,
 // and it's what "Show me" plays.
 import ./display { Pull }
-import ./outfit { Outfit }
 import ./shops { Shop }
 
 pub fn pulls_for(shop: Shop) -> List<Pull> {
@@ -20,7 +19,7 @@ pub fn pulls_for(shop: Shop) -> List<Pull> {
 fn is_perfect_with(shop: Shop, pulls: [Pull]) -> Bool {
   var played = shop.open()
   played.play(pulls)
-  played.is_finished() and played.mannequins.all(each => Outfit.worn_by(each).is_perfect())
+  played.is_finished() and played.outfits().all(outfit => outfit.is_perfect())
 }
 
 // The compiler plays every window to work this out.

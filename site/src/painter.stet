@@ -45,7 +45,11 @@ pub fn paint(pen: Pen, glass: Glass) {
     match piece.finish {
       :pane => glaze(pen, piece)
       :paint => fill(pen, piece, 1)
-      :light(strength) => fill(pen, piece, strength)
+      :light(strength) => {
+        pen.global_composite_operation = :screen
+        fill(pen, piece, strength)
+        pen.global_composite_operation = :source_over
+      }
       :line(width) => {
         follow(pen, piece.outline)
         stroke(pen, piece.tint.css(), width)

@@ -2,6 +2,7 @@
 import browser
 import ./art/glass { Glass }
 import ./art/scene
+import ./art/seasons
 import ./art/shopfront
 import ./painter { Pen, paint, spare_pen, stamp }
 import ./session { Session }
@@ -40,7 +41,9 @@ fn layer(glass: Glass, pixels: Int) -> Pen? {
 
 pub fn Screen.draw(edit self, session: Session) {
   stamp(@pen, @backdrop)
+  paint(@pen, seasons.sky(session.snow.thaw(), session.display.tick))
   paint(@pen, scene.figures(session.display))
   stamp(@pen, @facade)
+  paint(@pen, seasons.street(session.display, session.snow))
   painter.bloom(@pen, @small)
 }

@@ -1,6 +1,7 @@
 // One attempt at one shop's window, as it unfolds in real time.
 import ./display { Display }
 import ./shops { Shop }
+import ./snow { Snow }
 import ./stage
 
 const tick_ms = 1000.0 / F64(stage.ticks_per_second)
@@ -15,13 +16,17 @@ const accident_pause = 16
 pub type Session {
   pub readonly shop: Shop,
   pub readonly display: Display,
+  pub readonly snow: Snow,
   is_held: Bool = false,
   pause: Int = 0,
   // Starting half a tick in keeps a 60 Hz screen's jitter from doubling or dropping ticks.
   spare_ms: F64 = tick_ms / 2,
 }
 
-pub fn Session.new(shop: Shop) -> Session { Session { shop, display: shop.open() } }
+pub fn Session.new(shop: Shop) -> Session {
+  display = shop.open()
+  Session { shop, display, snow: Snow(display.mannequins.size) }
+}
 
 pub fn Session.press(edit self) { @is_held = true }
 
@@ -44,6 +49,7 @@ pub fn Session.advance(edit self, elapsed_ms: F64) {
 
 fn Session.step(edit self) {
   @display.step(@is_held)
+  @snow.melt(@display.outfits())
   for caught in @display.fresh_catches() {
     @pause = if caught.prop.kind.is_accident() { accident_pause } else { catch_pause }
   }

@@ -1,5 +1,4 @@
 import ./display { Pull }
-import ./outfit { Outfit }
 import ./stage
 
 test "a crossing prop starts and ends out of sight" {
@@ -23,6 +22,6 @@ test "a good pull on the first of a row is a good pull for all of it" {
   var display = each(Shop.twins, Shop.oompah, Shop.emporium).open()
   press = 60 * each(0..9)
   display.play([Pull { press, release: press + each(130..220) }])
-  outfits = display.mannequins.map(mannequin => Outfit.worn_by(mannequin))
+  outfits = display.outfits()
   if outfits[0].is_well_pulled() { expect outfits.all(outfit => outfit.is_well_pulled()) }
 }

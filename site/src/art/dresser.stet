@@ -46,7 +46,7 @@ fn pose(display: Display) -> Pose {
     :walking => Pose { stride: F64(display.tick) * 14 }
     :fallen(_) => Pose { ..people.flailing, mood: :departed }
     :watching | :finished => {
-      outfits = display.mannequins.map(mannequin => Outfit.worn_by(mannequin))
+      outfits = display.outfits()
       is_going_well = outfits.all(outfit => outfit.has_head and outfit.accidents.is_empty())
       if is_going_well { people.praying } else { Pose { ..people.flailing, stride: 30 } }
     }

@@ -17,7 +17,7 @@ pub fn features(mood: Mood) -> Glass {
   var glass = Glass()
   for is_left in [true, false] {
     glass.add(eye(mood).at((8, -2)).mirrored_if(is_left))
-    glass.light(disc((if is_left { -11 } else { 11 }, 8), 4.5), tints.ruby, 0.3)
+    glass.paint(oval((if is_left { -11 } else { 11 }, 8), 4, 2.8), tints.blush)
   }
 
   glass.line([(1, -2), (3, 6), (0, 7)], 1.4)

@@ -18,6 +18,7 @@ pub const lead = hsl(260, 30, 6)
 pub const stone = hsl(250, 16, 13)
 pub const ivory = hsl(44, 70, 84)
 pub const skin = hsl(24, 82, 76)
+pub const blush = hsl(2, 80, 70)
 pub const tan = hsl(24, 58, 54)
 pub const wood = hsl(30, 66, 46)
 pub const gold = hsl(44, 98, 56)
