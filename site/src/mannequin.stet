@@ -12,6 +12,8 @@ pub const hand_dip = 10
 // How far to a mannequin's left the end of its loose thread sticks out.
 const thread_length = 110
 
+pub const head_flight_ticks = 60
+
 // The woollens are gone after `wool` degrees, and the head comes off beyond `limit`.
 pub data Stand { x: Int, wool: Int, limit: Int } where 720 <= wool <= limit
 
@@ -56,6 +58,10 @@ pub fn Mannequin.catch_of(self, prop: Prop) -> Catch? {
 
 pub fn Mannequin.has_head(self) -> Bool {
   not @spring.is_released() or @spring.wound <= @stand.limit
+}
+
+pub fn Mannequin.beheaded_at(self) -> Int? {
+  if @has_head() { none } else { @released_at }
 }
 
 pub fn Mannequin.wind(edit self, degrees: Int) { @spring.wind(degrees) }

@@ -1,6 +1,7 @@
 // Draws whole frames. What never moves is painted once, and kept.
 import browser
 import ./art/glass { Glass }
+import ./art/next_door { next_door }
 import ./art/scene
 import ./art/seasons
 import ./art/shopfront
@@ -45,5 +46,6 @@ pub fn Screen.draw(edit self, session: Session) {
   paint(@pen, scene.figures(session.display))
   stamp(@pen, @facade)
   paint(@pen, seasons.street(session.display, session.snow))
+  paint(@pen, next_door(session.display))
   painter.bloom(@pen, @small)
 }
