@@ -1,0 +1,115 @@
+// What the cathedral remembers of a finished window, and what it calls it.
+import json { Json }
+import ./display { Display }
+import ./outfit { Outfit, dress_patches, sleeve_rows }
+import ./props { Kind }
+import ./shops { Shop }
+
+pub data Panel { shop: Shop, outfits: List<Outfit>, has_dresser_fallen: Bool = false }
+  where outfits.size >= 1
+
+Panel is Json
+
+// A panel has a candle for each of these, which is lit if the window earned it.
+pub table Virtue | label: Str {
+  temperance     | "A true pull"
+  abundance      | "Fully in silk"
+  mercy          | "Nothing else caught"
+}
+
+pub fn Panel.of(shop: Shop, display: Display) -> Panel {
+  Panel { shop, outfits: display.outfits(), has_dresser_fallen: display.has_dresser_fallen }
+}
+
+pub fn Panel.has(self, virtue: Virtue) -> Bool {
+  match virtue {
+    :temperance => @outfits.all(outfit => outfit.is_well_pulled())
+    :abundance => @outfits.all(outfit => outfit.is_dressed())
+    :mercy => @outfits.all(outfit => outfit.accidents.is_empty())
+  }
+}
+
+pub fn Panel.candles(self) -> Int { Virtue.all.count(virtue => @has(virtue)) }
+
+pub fn Panel.is_perfect(self) -> Bool {
+  claim result == every outfit in @outfits {
+    outfit.wool_rows == 0
+      and outfit.has_head
+      and outfit.patches == 6
+      and outfit.accidents.is_empty()
+  }
+
+  @has(:temperance) and @has(:abundance) and @has(:mercy)
+}
+
+pub fn Panel.accidents(self) -> List<Kind> { @outfits.flat_map(outfit => outfit.accidents) }
+
+fn Panel.lost_heads(self) -> Int { @outfits.count(outfit => not outfit.has_head) }
+
+pub fn Panel.percent_thawed(self) -> Int {
+  100 * @outfits.sum(outfit => outfit.patches) / (@outfits.size * dress_patches)
+}
+
+// A panel is named for the gravest thing that happened.
+pub fn Panel.title(self) -> Text {
+  if @is_perfect() { return triumph(@shop) }
+  accidents = @accidents()
+  if accidents.size + min(@lost_heads(), 1) >= 3 { return "The Last Judgment" }
+  if @lost_heads() > 1 { return "The Ascension of the {@lost_heads()} Heads" }
+  if @lost_heads() == 1 { return "The Ascension of the Head" }
+  if accidents.max_by(kind => Int(kind)) is some(kind) { return passion(kind) }
+  wool_rows = @outfits.map(outfit => outfit.wool_rows).max() else 0
+  if wool_rows > sleeve_rows { return "The Persistence of Winter" }
+  if wool_rows > 0 { return "Our Lady of the Woolly Sleeves" }
+  if @outfits.any(outfit => outfit.patches == 0) {
+    "The Expulsion from Knitwear"
+  } else {
+    "The Parable of the Short Measure"
+  }
+}
+
+table triumph(shop: Shop) -> Str {
+  :thimble  => "The Annunciation of Spring"
+  :jubilee  => "The Sparing of the Bunting"
+  :rung     => "The Passing of the Ladder"
+  :pomfret  => "The Deliverance of the Trousers"
+  :twins    => "The Miracle of the Two Frocks"
+  :bridal   => "The Wedding Without Incident"
+  :oompah   => "The Adoration of the Three Frocks"
+  :emporium => "The Triumph of Spring"
+}
+
+table passion(accident: Kind) -> Str {
+  :partner  => "The Martyrdom of the Partner"
+  :bunting  => "The Descent of the Bunting"
+  :ladder   => "The Bearing of the Ladder"
+  :trousers => "The Disrobing of the Manager"
+  :cake     => "The Last Dessert"
+  :goose    => "The Visitation of the Goose"
+  :tuba     => "The Sounding of the Last Tuba"
+  else      => "The Fall of the Good Chandelier"
+}
+
+// What happened, in plain words.
+pub fn Panel.account(self) -> Text {
+  if @is_perfect() { return "Perfectly dressed, and all the snow has melted." }
+  var sentences = List<Text>()
+  if @has_dresser_fallen { sentences.push("The thread snapped.") }
+  if @lost_heads() > 0 {
+    sentences.push("Too much pull: {@lost_heads().with_noun("head", "heads")} went next door.")
+  }
+
+  if @outfits.any(outfit => outfit.wool_rows > 0) {
+    sentences.push("Too little pull: there's wool left.")
+  }
+
+  accidents = @accidents().map(kind => "{kind.label}")
+  if not accidents.is_empty() { sentences.push("You wound on {accidents.join(" and ")}.") }
+  match @percent_thawed() {
+    0 => sentences.push("No silk went on.")
+    100 => sentences.push("Still, the snow has melted.")
+    else => sentences.push("The silk melted {@percent_thawed()}% of the snow.")
+  }
+
+  sentences.join(" ")
+}

@@ -1,0 +1,40 @@
+const perfect = Outfit { wool_rows: 0, patches: 6 }
+
+fn verdict(outfits: [Outfit]) -> (Int, Text, Text) {
+  panel = Panel { shop: :twins, outfits }
+  (panel.candles(), panel.title(), panel.account())
+}
+
+test "a perfect window" {
+  expect verdict([perfect, perfect])
+    == (3, "The Miracle of the Two Frocks", "Perfectly dressed, and all the snow has melted.")
+}
+
+test "one pair of woolly sleeves costs a candle" {
+  expect verdict([perfect, Outfit { ..perfect, wool_rows: 2 }])
+    == (
+      2,
+      "Our Lady of the Woolly Sleeves",
+      "Too little pull: there's wool left. Still, the snow has melted.",
+    )
+}
+
+test "the thaw counts every mannequin's patches" {
+  expect verdict([perfect, Outfit { ..perfect, patches: 3 }])
+    == (2, "The Parable of the Short Measure", "The silk melted 75% of the snow.")
+}
+
+test "the manager outranks the partner" {
+  (candles, title, _) = verdict([Outfit { ..perfect, accidents: [:partner, :trousers] }])
+  expect (candles, title) == (2, "The Disrobing of the Manager")
+}
+
+test "everything goes wrong at once" {
+  ruin = Outfit { wool_rows: 0, patches: 0, has_head: false }
+  expect verdict([Outfit { ..ruin, accidents: [:goose] }, Outfit { ..ruin, accidents: [:partner] }])
+    == (
+      0,
+      "The Last Judgment",
+      "Too much pull: 2 heads went next door. You wound on the goose and your partner. No silk went on.",
+    )
+}
