@@ -1,5 +1,6 @@
 // The page: a canvas, the one button, and the way to each shop.
 import browser
+import ./coach
 import ./game
 import ./screen { Screen }
 import ./shops { Shop }
@@ -51,9 +52,11 @@ view Page() {
         ></canvas>
       </div>
       <footer>
-        <p role="status">{game.session.shop.advice}</p>
+        <p role="status">{coach.caption(game.session)}</p>
         <button class="pull" class.held={game.is_held} on.keydown={key_down(event, "Enter")}>
-          "Hold to pull"
+          (label, hint) = coach.button_words(game.session)
+          <span>{label}</span>
+          <small>{hint}</small>
         </button>
       </footer>
     </div>

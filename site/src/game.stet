@@ -19,7 +19,7 @@ pub fn hold(holder: Holder) {
 pub fn let_go(holder: Holder) {
   if not @holders.has(holder) { return }
   @holders.swap_remove(holder)
-  if @holders.is_empty() { @session.release() }
+  if @holders.is_empty() and @session.release() { move_on() }
 }
 
 // A key that's let go in another window is never reported.
@@ -27,9 +27,11 @@ task let_go_on_leaving {
   loop {
     await Window.wait_for(["blur"])
     @holders = Set<Holder>()
-    @session.release()
+    _ = @session.release()
   }
 }
+
+fn move_on() { visit(@session.shop.next() else :thimble) }
 
 pub fn visit(shop: Shop) { @session = Session(shop) }
 

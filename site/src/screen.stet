@@ -4,15 +4,26 @@ import ./art/glass { Glass }
 import ./art/next_door { next_door }
 import ./art/scene
 import ./art/seasons
+import ./art/shapes { progress }
 import ./art/shopfront
+import ./art/shrine
 import ./painter { Pen, paint, spare_pen, stamp }
-import ./session { Session }
+import ./panel { Panel }
+import ./session { Session, freezing_ticks }
 import ./shops { Shop }
 
 const bloom_pixels = 200
 const most_pixels = 2200
 
-pub type Screen { shop: Shop, pixels: Int, pen: Pen, backdrop: Pen, facade: Pen, small: Pen }
+pub type Screen {
+  shop: Shop,
+  pixels: Int,
+  pen: Pen,
+  backdrop: Pen,
+  facade: Pen,
+  small: Pen,
+  panel: Pen? = none,
+}
 
 // Makes a new screen if the shop or the canvas's size has changed.
 pub fn refit(edit screen: Screen?, canvas: HTMLCanvasElement, shop: Shop) {
@@ -41,11 +52,32 @@ fn layer(glass: Glass, pixels: Int) -> Pen? {
 }
 
 pub fn Screen.draw(edit self, session: Session) {
+  frozen_for = session.frozen_for() else {
+    @panel = none
+    @draw_window(session)
+    return
+  }
+
+  if @panel is none { @panel = panel_layer(session.panel(), @pixels) }
+  part = progress(frozen_for, freezing_ticks)
+  if part < 1 { @draw_window(session) }
+  if @panel is some(panel) { stamp(@pen, panel, opacity: min(1, part * 2)) }
+  if part < 1 { paint(@pen, shrine.frost(part)) }
+}
+
+fn Screen.draw_window(self, session: Session) {
+  (display, snow) = (session.display, session.snow)
   stamp(@pen, @backdrop)
-  paint(@pen, seasons.sky(session.snow.thaw(), session.display.tick))
-  paint(@pen, scene.figures(session.display))
+  paint(@pen, seasons.sky(snow.thaw(), display.tick))
+  paint(@pen, scene.figures(display))
   stamp(@pen, @facade)
-  paint(@pen, seasons.street(session.display, session.snow))
-  paint(@pen, next_door(session.display))
+  paint(@pen, seasons.street(display, snow))
+  paint(@pen, next_door(display))
   painter.bloom(@pen, @small)
+}
+
+pub fn panel_layer(panel: Panel, pixels: Int) -> Pen? {
+  pen = try layer(shrine.shrine(panel), pixels)
+  painter.bloom(pen, try spare_pen(bloom_pixels))
+  pen
 }

@@ -1,5 +1,6 @@
 // One attempt at one shop's window, as it unfolds in real time.
 import ./display { Display }
+import ./panel { Panel }
 import ./shops { Shop }
 import ./snow { Snow }
 import ./stage
@@ -13,12 +14,24 @@ const longest_frame_ms = 250.0
 const catch_pause = 3
 const accident_pause = 16
 
+// A finished window plays on for this long, while the snow melts and the heads land.
+const lingering_ticks = 110
+
+// The panel takes this long to appear, and ignores the button meanwhile.
+pub const freezing_ticks = 45
+
+// Holding the button on the panel for this long starts the same window again.
+const retry_ticks = 36
+
 pub type Session {
   pub readonly shop: Shop,
   pub readonly display: Display,
   pub readonly snow: Snow,
   is_held: Bool = false,
   pause: Int = 0,
+  ticks_since_finish: Int = 0,
+  // How long the button has been down, for a press that began on the panel.
+  panel_press: Int? = none,
   // Starting half a tick in keeps a 60 Hz screen's jitter from doubling or dropping ticks.
   spare_ms: F64 = tick_ms / 2,
 }
@@ -28,9 +41,25 @@ pub fn Session.new(shop: Shop) -> Session {
   Session { shop, display, snow: Snow(display.mannequins.size) }
 }
 
-pub fn Session.press(edit self) { @is_held = true }
+// How long ago the window froze into a panel, if it has.
+pub fn Session.frozen_for(self) -> Int? {
+  if @ticks_since_finish >= lingering_ticks { @ticks_since_finish - lingering_ticks } else { none }
+}
 
-pub fn Session.release(edit self) { @is_held = false }
+pub fn Session.is_frozen(self) -> Bool { @frozen_for() is not none }
+
+pub fn Session.panel(self) -> Panel { Panel.of(@shop, @display) }
+
+pub fn Session.press(edit self) {
+  @is_held = true
+  if @frozen_for() is some(ticks) and ticks >= freezing_ticks { @panel_press = 0 }
+}
+
+// Returns true if this ends a tap on the panel, which asks for the next window.
+pub fn Session.release(edit self) -> Bool {
+  @is_held = false
+  @panel_press.take() is not none
+}
 
 // Moves on by one frame. A catch ends the frame early, so it's drawn however slow the screen is.
 pub fn Session.advance(edit self, elapsed_ms: F64) {
@@ -48,6 +77,16 @@ pub fn Session.advance(edit self, elapsed_ms: F64) {
 }
 
 fn Session.step(edit self) {
+  if @display.is_finished() { @ticks_since_finish += 1 }
+  if @is_frozen() { @time_panel_press() } else { @step_window() }
+}
+
+fn Session.time_panel_press(edit self) {
+  ticks = @panel_press else return
+  if ticks < retry_ticks { @panel_press = ticks + 1 } else { self = Session(@shop) }
+}
+
+fn Session.step_window(edit self) {
   @display.step(@is_held)
   @snow.melt(@display.outfits())
   for caught in @display.fresh_catches() {

@@ -24,3 +24,46 @@ test "every catch gets a frame of its own, however uneven the frames are" (gaps:
   expect shown >= 3
   expect shown == session.display.mannequins.sum(mannequin => mannequin.catches.size)
 }
+
+fn run(edit session: Session, seconds: Int) {
+  for _ in 0..seconds * 10 { session.advance(100) }
+}
+
+// The button is still down from the pull.
+fn on_the_panel() -> Session {
+  var session = Session(:rung)
+  session.press()
+  run(edit session, 15)
+  session
+}
+
+test "a press that's left over from the pull doesn't dismiss the panel" {
+  var session = on_the_panel()
+  expect session.is_frozen()
+  expect not session.release()
+}
+
+test "a tap while the panel is still appearing doesn't dismiss it" {
+  var session = Session(:rung)
+  session.press()
+  while not session.is_frozen() { session.advance(17) }
+  _ = session.release()
+  session.press()
+  expect not session.release()
+}
+
+test "a tap on the panel moves on, even if it's shorter than a frame" {
+  var session = on_the_panel()
+  _ = session.release()
+  session.press()
+  expect session.release()
+}
+
+test "a hold on the panel starts again, and doesn't go on to pull" {
+  var session = on_the_panel()
+  _ = session.release()
+  session.press()
+  run(edit session, 3)
+  expect (session.shop, session.display.dresser) == (:rung, :ready)
+  expect not session.release()
+}

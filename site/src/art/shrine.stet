@@ -39,6 +39,20 @@ pub fn shrine(panel: Panel) -> Glass {
   glass
 }
 
+// The flash of frost in which a window becomes a panel, when it's `part` of the way through.
+pub fn frost(part: F64) -> Glass {
+  var glass = Glass()
+  for size in [900.0, 1500.0, 2300.0] {
+    glass.light(
+      star((middle, 390), size * part * 0.55, size * part, 12),
+      tints.ice,
+      0.5 * (1 - part),
+    )
+  }
+
+  glass
+}
+
 fn heavens(panel: Panel) -> Glass {
   sun: Spot = (middle, 108)
   var glass = shopfront.radiance(
