@@ -45,11 +45,8 @@ pub fn paint(pen: Pen, glass: Glass) {
     match piece.finish {
       :pane => glaze(pen, piece)
       :paint => fill(pen, piece, 1)
-      :light(strength) => {
-        pen.global_composite_operation = :screen
-        fill(pen, piece, strength)
-        pen.global_composite_operation = :source_over
-      }
+      :light(strength) => shine(pen, piece, strength, :screen)
+      :gleam(strength) => shine(pen, piece, strength, :color_dodge)
       :line(width) => {
         follow(pen, piece.outline)
         stroke(pen, piece.tint.css(), width)
@@ -68,6 +65,12 @@ fn fill(pen: Pen, piece: Piece, opacity: F64) {
   follow(pen, piece.outline)
   pen.fill_style = piece.tint.css(opacity: opacity)
   pen.fill()
+}
+
+fn shine(pen: Pen, piece: Piece, strength: F64, blend: GlobalCompositeOperation) {
+  pen.global_composite_operation = blend
+  fill(pen, piece, strength)
+  pen.global_composite_operation = :source_over
 }
 
 fn stroke(pen: Pen, color: Str, width: F64) {
@@ -114,7 +117,7 @@ pub fn weather(pen: Pen) {
       pen.fill_style = "rgb(255 255 255 / 0.13)"
     } else {
       pen.ellipse(x, y, 10 + size * 40, 1 + size * 5, size - 1.2, 0, 7)
-      pen.fill_style = if flaw % 3 == 1 { "rgb(255 255 255 / 0.022)" } else { "rgb(0 0 20 / 0.06)" }
+      pen.fill_style = if flaw % 3 == 1 { "rgb(255 255 255 / 0.012)" } else { "rgb(0 0 20 / 0.06)" }
     }
 
     pen.fill()

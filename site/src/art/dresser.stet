@@ -33,7 +33,7 @@ fn lean(display: Display) -> F64 {
   match display.dresser {
     :pulling(ticks) => -10 * progress(ticks, 10) - effort(display) * (26 + sine(F64(ticks) * 70))
     :watching => -36 * effort(display).powi(4)
-    :fallen(tick) => -36 - 50 * progress(display.tick - tick, 9)
+    :fallen(tick) => -36 - 42 * progress(display.tick - tick, 9)
     else => 0
   }
 }

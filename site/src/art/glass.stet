@@ -8,6 +8,7 @@ pub type Finish =
   | paint
   | line(width: F64)
   | light(strength: F64)
+  | gleam(strength: F64)
   | lettering(words: Text, size: F64)
 
 pub data Piece { outline: List<Spot>, tint: Tint, finish: Finish }
@@ -40,6 +41,11 @@ pub fn Glass.cord(edit self, take outline: List<Spot>, width: F64, tint: Tint) {
 // Colored light, which what's behind shows through.
 pub fn Glass.light(edit self, take outline: List<Spot>, tint: Tint, strength: F64) {
   @pieces.push(Piece { outline, tint, finish: :light(strength) })
+}
+
+// Colored light on a surface, which brightens its pale parts and leaves its cracks dark.
+pub fn Glass.gleam(edit self, take outline: List<Spot>, tint: Tint, strength: F64) {
+  @pieces.push(Piece { outline, tint, finish: :gleam(strength) })
 }
 
 // The words are centered in the outline, and squeezed if they're wider.

@@ -14,7 +14,6 @@ import ./traffic
 
 pub fn figures(display: Display) -> Glass {
   var glass = Glass()
-  for mannequin in display.mannequins { glass.add(gauge.gauge(mannequin).at(foot(mannequin))) }
   for index, mannequin in display.mannequins { glass.add(dressed(mannequin, index, display.tick)) }
   for index, mannequin in display.mannequins {
     glass.add(dresser.yarn(display, index))
@@ -23,13 +22,13 @@ pub fn figures(display: Display) -> Glass {
 
   glass.add(traffic.traffic(display))
   glass.add(dresser.dresser(display))
-
-  // A touch and the hand that made it go on top, so that nothing can hide them.
   for mannequin in display.mannequins {
+    glass.add(gauge.gauge(mannequin).at(foot(mannequin)))
     glass.add(reach(display, mannequin))
-    glass.add(touches(mannequin, display.tick))
   }
 
+  // A touch and the hand that made it go on top, so that nothing can hide them.
+  for mannequin in display.mannequins { glass.add(touches(mannequin, display.tick)) }
   for mannequin in display.mannequins {
     is_open = mannequin.spring.phase == :spinning_back
     glass.add(dummy.hand(mannequin.spring.angle(), is_open).at(foot(mannequin)))
@@ -91,17 +90,19 @@ fn ribbon(mannequin: Mannequin, colorway: Int, tick: Int) -> Glass {
   glass
 }
 
-// A ring of beads at the fingertips' reach, whose color says what's within it.
+// A ring at the fingertips' reach, whose color says what's within it.
 fn reach(display: Display, mannequin: Mannequin) -> Glass {
   var glass = Glass()
   if mannequin.spring.phase == :spent { return glass }
   tint = reach_tint(display, mannequin)
   (x, y) = on_stage(mannequin, (0, dummy.hand_place(0).1))
   (across, down) = (F64(arm_length + hand_radius), F64(hand_dip + hand_radius))
-  for degrees in -60..=240 by 15 {
-    glass.pane(disc((x + across * cosine(F64(degrees)), y + down * sine(F64(degrees))), 4.5), tint)
-  }
+  ring = List.filled_by(21, step => {
+    degrees = F64(step) * 15 - 60
+    (x + across * cosine(degrees), y + down * sine(degrees))
+  })
 
+  glass.cord(ring, if tint == tints.ice { 1.5 } else { 5 }, tint)
   glass
 }
 

@@ -1,5 +1,5 @@
 import ../shops { Shop }
-import ./inspect { count_panes, tint_at }
+import ./inspect { tint_at }
 import ./shapes { polar }
 
 // Whether the finished picture has the open hand at one spot, and the prop just beside it.
@@ -39,10 +39,10 @@ test "in every shop, the picture shows the hand on each thing at the tick when i
   expect shop.open().props.all(prop => seen.has(prop.kind.name))
 }
 
-test "the beads are blue, then red as the partner passes, then green for the silk alone" {
+test "the ring is blue, then red as the partner passes, then green for the silk alone" {
   (tick, tint) =
     each((100, tints.ice), (220, tints.ruby.lighter(10)), (300, tints.shoot), (400, tints.ice))
   var display = Shop.thimble.open()
   display.play([], last_tick: tick)
-  expect count_panes(reach(display, display.mannequins[0]), tint) == 21
+  expect reach(display, display.mannequins[0]).pieces.last()?.tint == tint
 }

@@ -90,11 +90,9 @@ fn beams(display: Display) -> Glass {
     tint = dummy.patch_tint(wearer, patch).darker(8)
     shimmer = 0.04 * sine(F64(display.tick * 3 + drift * 70))
     glass.light([source, paving(from, 0), paving(to, 0)], tint, 0.3 + shimmer)
-    glass.light(
-      [paving(from, 0), paving(to, 0), paving(to, 1), paving(from, 1)],
-      tint,
-      0.5 + shimmer,
-    )
+    pool = [paving(from, 0), paving(to, 0), paving(to, 1), paving(from, 1)]
+    glass.gleam(pool, tint, 0.5 + shimmer)
+    glass.light(pool, tint, 0.16)
   }
 
   glass

@@ -7,7 +7,7 @@ import ./glass { Glass }
 import ./goods
 import ./people { Pose }
 import ./seasons
-import ./shapes { Spot, box, curve, leaf, limb, scatter, star }
+import ./shapes { Spot, box, curve, disc, leaf, limb, oval, scatter, star }
 import ./shopfront { middle, street_height, street_width }
 import ./tangles
 import ./tints { Tint, hsl }
@@ -27,7 +27,7 @@ pub fn shrine(panel: Panel) -> Glass {
   arch = shopfront.pointed_arch(middle - half_width, middle + half_width, 16, 330, base)
 
   var glass = heavens(panel)
-  glass.add(meadow(panel.percent_thawed()))
+  glass.add(meadow(middle + half_width * (F64(panel.percent_thawed()) / 50 - 1)))
   glass.add(tableau(panel).scaled(size).at((middle, ground)))
   glass.paint(shopfront.wall_round(arch), tints.stone.darker(5))
   for side in [-1.0, 1.0] {
@@ -65,14 +65,14 @@ fn heavens(panel: Panel) -> Glass {
 }
 
 // The ground is green as far along as the snow melted.
-fn meadow(percent_thawed: Int) -> Glass {
+fn meadow(snow_line: F64) -> Glass {
   var glass = Glass()
   for row in 0..3 {
     for tuft in 0..25 {
       foot = (F64(tuft) * 50 + 28 + F64(row % 2) * 25, ground + 40 + F64(row) * 30)
-      is_thawed = tuft * 4 < percent_thawed
+      is_thawed = foot.0 < snow_line
       tint = if is_thawed { tints.emerald } else { tints.ice.darker(12) }
-      glass.pane(shapes.oval(foot, 31, 62), tint.lighter(scatter(tuft + row * 30) * 10 - 6))
+      glass.pane(oval(foot, 31, 62), tint.lighter(scatter(tuft + row * 30) * 10 - 6))
       if is_thawed and (tuft + row) % 2 == 0 {
         glass.add(faces.flower(10, tints.spring(tuft)).at((foot.0, foot.1 - 42)))
       }
@@ -171,6 +171,7 @@ fn laid_out(take figure: Glass, aside: F64) -> Glass { figure.turned(-82).at((16
 // Slim lancets fill the wall on one side, from `from` outward.
 fn aisle(from: F64) -> Glass {
   var glass = Glass(), x = from, top = 230.0
+  glass.add(shopfront.rose_window().at((min(from + 110, middle - 76), 84)))
   while x + 96 < middle {
     glass.add(lancet(x, top))
     x += 120
@@ -195,6 +196,7 @@ fn lancet(x: F64, top: F64) -> Glass {
     seed += 1
   }
 
+  glass.pane(disc((x + 45, top + 48), 15), tints.gold.darker(10))
   glass.cord(arch, 7, tints.stone.lighter(10))
   glass
 }

@@ -11,10 +11,10 @@ type Hang { place: Spot, tilt: F64, size: F64 = 1 }
 
 fn hang(kind: Kind) -> Hang {
   match kind {
-    :partner => Hang { place: (52, -166), tilt: 68, size: 0.82 }
+    :partner => Hang { place: (62, -146), tilt: 80, size: 0.82 }
     :bunting => Hang { place: (2, -190), tilt: 32, size: 0.85 }
     :ladder => Hang { place: (-12, -180), tilt: 52, size: 1.35 }
-    :trousers => Hang { place: (1, -284), tilt: 188, size: 0.62 }
+    :trousers => Hang { place: (-8, -218), tilt: 104, size: 0.62 }
     :cake => Hang { place: (-46, -236), tilt: -28 }
     :goose => Hang { place: (30, -134), tilt: 14 }
     :tuba => Hang { place: (-36, -140), tilt: -58 }
@@ -43,7 +43,7 @@ pub fn enshrined(kind: Kind) -> Glass {
   Hang { place, tilt, size } = hang(kind)
   var glass = Glass()
   if kind == :goose { glass.add(faces.halo().scaled(0.55).at(goods.goose_head)) }
-  martyr = Pose { ..people.flailing, mood: :serene, has_halo: true }
+  martyr = Pose { ..people.praying, stride: 70, has_halo: true }
   glass.add(if kind == :partner { goods.partner(martyr) } else { goods.picture(kind, 12) })
   bound(glass).scaled(size).turned(tilt).at(place)
 }

@@ -98,5 +98,5 @@ fn toppling(kind: Kind, ticks: Int) -> Glass {
   fall = progress(ticks - 24, 22).powi(2)
   pose = Pose { ..people.flailing, stride: 40, mood: if fall < 1 { :alarmed } else { :departed } }
   figure = bereaved(kind, pose) else return Glass()
-  figure.turned(-86 * fall).at(goods.ground)
+  figure.turned(-86 * fall).at((0, goods.ground.1 - 12 * fall))
 }
