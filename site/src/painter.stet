@@ -2,7 +2,7 @@
 import browser
 import ./art/glass { Glass, Piece }
 import ./art/shapes { Spot, between, bounds, scatter }
-import ./art/tints
+import ./art/tints { Tint }
 import ./stage
 
 const lead_width = 2.6
@@ -17,7 +17,7 @@ pub fn pen_for(canvas: HTMLCanvasElement, pixels: Int) -> Pen? {
   pen = try canvas.get_context("2d")
   scale = F64(pixels) / F64(stage.width)
   pen.scale(scale, scale)
-  pen.line_join = :round
+  pen.line_join = :bevel
   pen.line_cap = :round
   pen.text_align = :center
   pen.text_baseline = :middle
@@ -81,19 +81,31 @@ fn stroke(pen: Pen, color: Str, width: F64) {
 
 const lead_color = tints.lead.css()
 
+// Gradients are slow to paint, and can't be seen in a pane that's smaller than this.
+const smallest_glow = 28.0
+
 // A pane is brightest near its middle and deepens toward the lead, as if lit from behind.
 fn glaze(pen: Pen, piece: Piece) {
   (low, high) = bounds(piece.outline)
-  (x, y) = between(low, high, 0.42)
-  glow = pen.create_radial_gradient(x, y, 0, x, y, 1 + 0.62 * max(high.0 - low.0, high.1 - low.1))
-  depth = min(11, piece.tint.lightness * 0.24)
-  glow.add_color_stop(0, piece.tint.lighter(depth).css())
-  glow.add_color_stop(1, piece.tint.darker(depth).css())
+  size = max(high.0 - low.0, high.1 - low.1)
+  if size < smallest_glow {
+    pen.fill_style = piece.tint.css()
+  } else {
+    pen.fill_style = glow(pen, between(low, high, 0.42), size * 0.62, piece.tint)
+  }
+
   follow(pen, piece.outline)
   pen.close_path()
-  pen.fill_style = glow
   pen.fill()
   stroke(pen, lead_color, lead_width)
+}
+
+fn glow(pen: Pen, center: Spot, radius: F64, tint: Tint) -> CanvasGradient {
+  gradient = pen.create_radial_gradient(center.0, center.1, 0, center.0, center.1, radius)
+  depth = min(11, tint.lightness * 0.24)
+  gradient.add_color_stop(0, tint.lighter(depth).css())
+  gradient.add_color_stop(1, tint.darker(depth).css())
+  gradient
 }
 
 fn letter(pen: Pen, piece: Piece, words: Str, size: F64) {

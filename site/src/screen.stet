@@ -23,6 +23,8 @@ pub type Screen {
   facade: Pen,
   small: Pen,
   panel: Pen? = none,
+  // The tick that's on the canvas, and how far it had frozen.
+  shown: (Int, F64)? = none,
 }
 
 // Makes a new screen if the shop or the canvas's size has changed.
@@ -52,17 +54,17 @@ fn layer(glass: Glass, pixels: Int) -> Pen? {
 }
 
 pub fn Screen.draw(edit self, session: Session) {
-  frozen_for = session.frozen_for() else {
-    @panel = none
-    @draw_window(session)
-    return
-  }
+  frozen = progress(session.frozen_for() else 0, freezing_ticks)
+  if @shown == some((session.display.tick, frozen)) { return }
+  @shown = (session.display.tick, frozen)
+  if frozen < 1 { @draw_window(session) }
+  if frozen > 0 { @draw_panel(session.panel(), frozen) } else { @panel = none }
+}
 
-  if @panel is none { @panel = panel_layer(session.panel(), @pixels) }
-  part = progress(frozen_for, freezing_ticks)
-  if part < 1 { @draw_window(session) }
-  if @panel is some(panel) { stamp(@pen, panel, opacity: min(1, part * 2)) }
-  if part < 1 { paint(@pen, shrine.frost(part)) }
+fn Screen.draw_panel(edit self, panel: Panel, frozen: F64) {
+  if @panel is none { @panel = panel_layer(panel, @pixels) }
+  if @panel is some(painted) { stamp(@pen, painted, opacity: min(1, frozen * 2)) }
+  paint(@pen, shrine.frost(frozen))
 }
 
 fn Screen.draw_window(self, session: Session) {
