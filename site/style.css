@@ -52,6 +52,24 @@ nav { display: flex; justify-content: center; gap: 0.35rem }
 .shop:hover { border-color: var(--parchment) }
 .shop[aria-current="true"] { border-color: var(--gold); background: radial-gradient(#2f58dd, #15246e) }
 
+.candles { display: flex; gap: 3px; margin-top: 3px }
+.candles span { width: 6px; height: 9px; border-radius: 50% / 70% 70% 35% 35%; background: #100d1a }
+.candles .lit { background: var(--gold); box-shadow: 0 0 5px var(--gold) }
+
+.tools { display: flex; justify-content: end; gap: 0.1rem }
+
+dialog.cathedral { width: min(76rem, 96vw); max-width: none; color: var(--parchment); background: var(--night) }
+.cathedral header { display: flex; flex-wrap: wrap; align-items: center; justify-content: space-between; gap: 0.75rem }
+.cathedral h2 { font-size: 1.8rem }
+
+.nave { display: grid; grid-template-columns: repeat(auto-fill, minmax(min(21rem, 100%), 1fr)); gap: 1.25rem }
+.nave figure { margin: 0 }
+.nave canvas { width: 100% }
+.nave figcaption { display: flex; align-items: start; justify-content: space-between; gap: 0.5rem; margin-top: 0.4rem }
+.nave p { margin: 0 }
+.nave strong { color: var(--parchment) }
+.nave button { flex: none }
+
 .play {
   display: grid;
   grid-template: minmax(0, 1fr) auto / minmax(0, 1fr);

@@ -1,5 +1,7 @@
 // The page: a canvas, the one button, and the way to each shop.
 import browser
+import icons { Icon }
+import ./cathedral { Cathedral }
 import ./coach
 import ./game
 import ./screen { Screen }
@@ -25,7 +27,7 @@ fn key_down(event: KeyEvent, key: Str) {
 }
 
 fn key_up(event: KeyEvent) {
-  if event.key == " " { event.prevent_default() }
+  if event.key == " " and not game.is_in_cathedral { event.prevent_default() }
   game.let_go(:key(event.key))
 }
 
@@ -34,6 +36,7 @@ view Page() {
     <header>
       <h1>"Unwinding Winter"</h1>
       <Street/>
+      <Tools/>
     </header>
     // Having on.pointermove makes the pointer report its release even from outside.
     <div
@@ -60,20 +63,36 @@ view Page() {
         </button>
       </footer>
     </div>
+    if game.is_in_cathedral {
+      <Cathedral collection={game.collection} on.close={game.leave_cathedral()}/>
+    }
   </main>
 }
 
 view Street() {
   <nav aria-label="Shops">
     for shop in Shop.all {
+      candles = game.collection.most_candles(shop)
       <button
         class="shop plain"
         aria-label={shop.sign}
+        aria-description="{candles} of 3 candles"
         aria-current={shop == game.session.shop}
         on.click={game.visit(shop)}
       >
         "{Int(shop) + 1}"
+        <span class="candles">
+          for candle in 0..3 { <span class.lit={candle < candles}></span> }
+        </span>
       </button>
     }
   </nav>
+}
+
+view Tools() {
+  <div class="tools">
+    <button class="ghost" on.click={game.enter_cathedral()}>
+      <Icon name={icons.church}/>"Cathedral"
+    </button>
+  </div>
 }

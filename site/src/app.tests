@@ -64,3 +64,48 @@ test "letting go too soon winds on the partner, and a hold tries again" {
   expect tab.is_visible("Hold to pull")
   expect tab.name_of(css(".stage canvas")) == "The window of Thimble & Daughters"
 }
+
+test "a finished window is in the cathedral after a reload, and can be saved as a picture" {
+  tab = open_game()
+  tab.click("Cathedral")
+  expect tab.count(css(".cathedral .empty")) == 1
+  tab.press("space")
+  pull(tab, 3200ms, 1500ms)
+  wait(2s)
+  tab.reload()
+  expect tab.count(css(".shop:first-child .lit")) == 2 and tab.count(css(".lit")) == 2
+  tab.click("Cathedral")
+  expect tab.texts(css(".cathedral p")) == [
+    "1 panel. 0 of 8 shops perfectly dressed.",
+    "Thimble & Daughters. Too little pull: there's wool left. Still, the snow has melted.",
+  ]
+  tab.click("Save Our Lady of the Woolly Sleeves")
+  expect becomes_true(5s, () => tab.downloads().size == 1)
+  expect tab.downloads()[0].body[1..4] == "PNG".bytes
+}
+
+test "the window waits while the cathedral is open" {
+  tab = open_game()
+  tab.click("Cathedral")
+  wait(4s)
+  tab.press("escape")
+  pull(tab, 2500ms, 2500ms)
+  wait(2s)
+  expect tab.count(css(".lit")) == 3
+}
+
+test "the street ends at the cathedral" {
+  tab = open_game()
+  tab.click("The Grand Emporium")
+  pull(tab, 800ms, 2800ms)
+  wait_for_panel(tab)
+  tab.press("space")
+  expect tab.is_visible("1 panel. 1 of 8 shops perfectly dressed.")
+}
+
+test "a save that makes no sense is treated as an empty cathedral" {
+  tab = open_game()
+  tab.store(:local, "cathedral", `{"panels":[{"shop":"rung","outfits":[]}]}`)
+  tab.click("Cathedral")
+  expect tab.is_visible("0 panels. 0 of 8 shops perfectly dressed.")
+}

@@ -1,10 +1,17 @@
-// The page's state: which window is being dressed, and what's holding the button down.
+// The page's state: the window that's being dressed, the button, and the panels that are saved.
+import storage
+import ./collection { Collection }
 import ./session { Session }
 import ./shops { Shop }
 
 pub type Holder = key(Text) | pointer(Int)
 
 pub var session = Session(:thimble)
+
+pub var is_in_cathedral = false
+
+live saved = storage.slot("cathedral", Collection {})
+pub live collection = @saved.value
 
 // The button stays down until the last key or finger has left it.
 var holders = Set<Holder>()
@@ -26,13 +33,37 @@ pub fn let_go(holder: Holder) {
 task let_go_on_leaving {
   loop {
     await Window.wait_for(["blur"])
-    @holders = Set<Holder>()
-    _ = @session.release()
+    drop_everything()
   }
 }
 
-fn move_on() { visit(@session.shop.next() else :thimble) }
+fn drop_everything() {
+  @holders = Set<Holder>()
+  _ = @session.release()
+}
+
+// The street ends at the cathedral, and then begins again.
+fn move_on() {
+  next = @session.shop.next()
+  visit(next else :thimble)
+  if next is none { enter_cathedral() }
+}
+
+pub fn enter_cathedral() {
+  drop_everything()
+  @is_in_cathedral = true
+}
+
+pub fn leave_cathedral() { @is_in_cathedral = false }
 
 pub fn visit(shop: Shop) { @session = Session(shop) }
 
-pub fn advance(elapsed_ms: F64) { @session.advance(elapsed_ms) }
+pub fn advance(elapsed_ms: F64) {
+  if @is_in_cathedral { return }
+  was_finished = @session.display.is_finished()
+  @session.advance(elapsed_ms)
+  if @session.display.is_finished() and not was_finished {
+    panel = @session.panel()
+    @saved.change(it => it.add(panel))
+  }
+}

@@ -1,0 +1,82 @@
+// The gallery of finished windows.
+import browser
+import icons { Icon }
+import widgets/dialog
+import ./collection { Collection }
+import ./painter
+import ./panel { Panel }
+import ./screen
+import ./shops { Shop }
+
+const thumbnail_pixels = 720
+const picture_pixels = 1920
+
+// Each panel takes a moment to paint, so they're shown this many at a time.
+const batch = 12
+
+pub view Cathedral(collection: Collection, on.close) {
+  var shown = batch
+
+  <dialog.Dialog class="cathedral" aria-label="The Cathedral" on.close={on.close()}>
+    <header>
+      <hgroup>
+        <h2>"The Cathedral"</h2>
+        <p>
+          "{collection.panels.size.with_noun("panel", "panels")}. {tidings(collection.perfect_shops())}"
+        </p>
+      </hgroup>
+      <button on.click={on.close()}>"Back to the street"</button>
+    </header>
+    if collection.panels.is_empty() {
+      <p class="empty">
+        "The walls are bare. Finish a window, however badly, and it will be remembered here."
+      </p>
+    }
+    <div class="nave">
+      oldest = max(0, collection.panels.size - @shown)
+      for index in reverse oldest..collection.panels.size {
+        <Exhibit panel={collection.panels[index]}/>
+      }
+    </div>
+    if @shown < collection.panels.size {
+      <button on.click={@shown += batch}>"Show older panels"</button>
+    }
+  </dialog.Dialog>
+}
+
+fn tidings(perfect_shops: Int) -> Text {
+  if perfect_shops == Shop.all.size { return "Spring has come to the whole street." }
+  "{perfect_shops} of {Shop.all.size} shops perfectly dressed."
+}
+
+view Exhibit(panel: Panel) {
+  <figure>
+    <canvas
+      key={panel}
+      role="img"
+      aria-label={panel.title()}
+      on.mount={hang(element, panel)}
+    ></canvas>
+    <figcaption>
+      <p><strong>"{panel.shop.sign}. "</strong>{panel.account()}</p>
+      <button
+        class="ghost small"
+        aria-label="Save {panel.title()}"
+        on.click={await save_picture(panel)}
+      >
+        <Icon name={icons.download}/>"Save"
+      </button>
+    </figcaption>
+  </figure>
+}
+
+fn hang(canvas: HTMLCanvasElement, panel: Panel) {
+  pen = painter.pen_for(canvas, thumbnail_pixels) else return
+  if screen.panel_layer(panel, thumbnail_pixels) is some(layer) { painter.stamp(pen, layer) }
+}
+
+fn save_picture(panel: Panel) {
+  name = "{panel.title()}.png"
+  layer = screen.panel_layer(panel, picture_pixels) else return
+  if await layer.canvas.blob("image/png") is some(picture) { Files.download(File([picture], name)) }
+}

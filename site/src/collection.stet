@@ -1,0 +1,24 @@
+// The panels that the cathedral keeps.
+import json { Json }
+import ./panel { Panel }
+import ./shops { Shop }
+
+// The oldest is first. A window that turns out just as an earlier one did shares its panel.
+pub data Collection { panels: List<Panel> = [] }
+
+Collection is Json
+
+pub fn Collection.add(edit self, panel: Panel) {
+  claim @panels.has(panel)
+  claim every earlier in old @panels { @panels.has(earlier) }
+
+  if not @panels.has(panel) { @panels.push(panel) }
+}
+
+pub fn Collection.most_candles(self, shop: Shop) -> Int {
+  @panels.filter(panel => panel.shop == shop).map(panel => panel.candles()).max() else 0
+}
+
+pub fn Collection.perfect_shops(self) -> Int {
+  Shop.all.count(shop => @panels.any(panel => panel.shop == shop and panel.is_perfect()))
+}

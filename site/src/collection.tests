@@ -1,0 +1,18 @@
+import ./outfit { Outfit }
+
+fn attempt(shop: Shop, wool_rows: Int, patches: Int) -> Panel {
+  Panel { shop, outfits: [Outfit { wool_rows, patches }] }
+}
+
+test "a worse try doesn't take a shop's candles away, and a repeat adds no panel" {
+  var collection = Collection {}
+  for panel in [
+    attempt(:rung, 0, 6), attempt(:rung, 3, 0), attempt(:rung, 0, 6), attempt(:jubilee, 1, 6),
+  ] {
+    collection.add(panel)
+  }
+
+  expect collection.panels.size == 3
+  expect Shop.all[..3].map(shop => collection.most_candles(shop)) == [0, 2, 3]
+  expect collection.perfect_shops() == 1
+}
