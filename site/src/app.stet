@@ -6,6 +6,7 @@ import ./coach
 import ./game
 import ./screen { Screen }
 import ./shops { Shop }
+import ./speaker
 
 fn animate(canvas: HTMLCanvasElement) {
   var opened: Screen? = none
@@ -93,6 +94,13 @@ view Tools() {
   <div class="tools">
     <button class="ghost" on.click={game.enter_cathedral()}>
       <Icon name={icons.church}/>"Cathedral"
+    </button>
+    <button
+      class="ghost icon"
+      aria-label={if speaker.is_on { "Mute" } else { "Unmute" }}
+      on.click={speaker.toggle()}
+    >
+      <Icon name={if speaker.is_on { icons.volume_2 } else { icons.volume_x }}/>
     </button>
   </div>
 }

@@ -109,3 +109,10 @@ test "a save that makes no sense is treated as an empty cathedral" {
   tab.click("Cathedral")
   expect tab.is_visible("0 panels. 0 of 8 shops perfectly dressed.")
 }
+
+test "muting lasts through a reload" {
+  tab = open_game()
+  tab.click("Mute")
+  tab.reload()
+  expect tab.is_visible("Unmute")
+}

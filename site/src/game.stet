@@ -1,8 +1,10 @@
 // The page's state: the window that's being dressed, the button, and the panels that are saved.
 import storage
 import ./collection { Collection }
+import ./noises
 import ./session { Session }
 import ./shops { Shop }
+import ./speaker
 
 pub type Holder = key(Text) | pointer(Int)
 
@@ -19,12 +21,16 @@ var holders = Set<Holder>()
 pub live is_held = not @holders.is_empty()
 
 pub fn hold(holder: Holder) {
+  speaker.wake()
   if @holders.is_empty() { @session.press() }
   @holders.add(holder)
 }
 
 pub fn let_go(holder: Holder) {
   if not @holders.has(holder) { return }
+
+  // On a touch screen, the browser allows sound only once the finger lifts.
+  speaker.wake()
   @holders.swap_remove(holder)
   if @holders.is_empty() and @session.release() { move_on() }
 }
@@ -60,9 +66,10 @@ pub fn visit(shop: Shop) { @session = Session(shop) }
 
 pub fn advance(elapsed_ms: F64) {
   if @is_in_cathedral { return }
-  was_finished = @session.display.is_finished()
+  before = copy @session
   @session.advance(elapsed_ms)
-  if @session.display.is_finished() and not was_finished {
+  for noise in noises.between(before, @session) { speaker.play(noise) }
+  if @session.display.is_finished() and not before.display.is_finished() {
     panel = @session.panel()
     @saved.change(it => it.add(panel))
   }
