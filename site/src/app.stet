@@ -1,12 +1,17 @@
-// The page: a canvas, the one button, and the way to each shop.
+// The page: a canvas, a caption and the one button.
 import browser
-import icons { Icon }
+import widgets/shortcuts
 import ./cathedral { Cathedral }
 import ./coach
 import ./game
 import ./screen { Screen }
-import ./shops { Shop }
-import ./speaker
+import ./top_bar { TopBar }
+
+type Shortcut = start_again
+
+const commands = [shortcuts.Command { id: Shortcut.start_again, label: "Start again", keys: "r" }]
+
+var listener = shortcuts.Listener()
 
 fn animate(canvas: HTMLCanvasElement) {
   var opened: Screen? = none
@@ -21,7 +26,12 @@ fn animate(canvas: HTMLCanvasElement) {
 }
 
 // Space is the button wherever the focus is, and Enter is left to work the other controls.
-fn key_down(event: KeyEvent, key: Str) {
+fn page_key_down(event: KeyEvent) {
+  hold_on_key(event, " ")
+  if @listener.press(event, commands) == Shortcut.start_again { game.start_again() }
+}
+
+fn hold_on_key(event: KeyEvent, key: Str) {
   if event.key != key { return }
   event.prevent_default()
   if not event.repeat { game.hold(:key(key)) }
@@ -33,12 +43,8 @@ fn key_up(event: KeyEvent) {
 }
 
 view Page() {
-  <main class="dark" on.keydown={key_down(event, " ")} on.keyup={key_up(event)}>
-    <header>
-      <h1>"Unwinding Winter"</h1>
-      <Street/>
-      <Tools/>
-    </header>
+  <main class="dark" on.keydown={page_key_down(event)} on.keyup={key_up(event)}>
+    <TopBar/>
     // Having on.pointermove makes the pointer report its release even from outside.
     <div
       class="play"
@@ -57,7 +63,7 @@ view Page() {
       </div>
       <footer>
         <p role="status">{coach.caption(game.session)}</p>
-        <button class="pull" class.held={game.is_held} on.keydown={key_down(event, "Enter")}>
+        <button class="pull" class.held={game.is_held} on.keydown={hold_on_key(event, "Enter")}>
           (label, hint) = coach.button_words(game.session)
           <span>{label}</span>
           <small>{hint}</small>
@@ -68,39 +74,4 @@ view Page() {
       <Cathedral collection={game.collection} on.close={game.leave_cathedral()}/>
     }
   </main>
-}
-
-view Street() {
-  <nav aria-label="Shops">
-    for shop in Shop.all {
-      candles = game.collection.most_candles(shop)
-      <button
-        class="shop plain"
-        aria-label={shop.sign}
-        aria-description="{candles} of 3 candles"
-        aria-current={shop == game.session.shop}
-        on.click={game.visit(shop)}
-      >
-        "{Int(shop) + 1}"
-        <span class="candles">
-          for candle in 0..3 { <span class.lit={candle < candles}></span> }
-        </span>
-      </button>
-    }
-  </nav>
-}
-
-view Tools() {
-  <div class="tools">
-    <button class="ghost" on.click={game.enter_cathedral()}>
-      <Icon name={icons.church}/>"Cathedral"
-    </button>
-    <button
-      class="ghost icon"
-      aria-label={if speaker.is_on { "Mute" } else { "Unmute" }}
-      on.click={speaker.toggle()}
-    >
-      <Icon name={if speaker.is_on { icons.volume_2 } else { icons.volume_x }}/>
-    </button>
-  </div>
 }

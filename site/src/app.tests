@@ -116,3 +116,58 @@ test "muting lasts through a reload" {
   tab.reload()
   expect tab.is_visible("Unmute")
 }
+
+test "Show me works the button, earns nothing, and hands the window back" {
+  tab = open_game()
+  tab.click("Show me")
+  wait(3s)
+  expect is_button_down(tab) and tab.is_visible("Watch the button")
+  expect becomes_true(8s, () => tab.is_visible("Hold to pull"))
+  expect tab.count(css(".lit")) == 0
+}
+
+test "a tap takes over from the master, and R starts again in the middle of a pull" {
+  tab = open_game()
+  tab.click("Show me")
+  tab.press("space")
+  tab.key_down("space")
+  wait(1s)
+  expect caption(tab) == "Hold until the arch and the ring are both green."
+  tab.press("r")
+  wait(500ms)
+  expect caption(tab).ends_with("Wait for your partner…")
+}
+
+test "a touch that the browser cancels lets go of the thread" {
+  tab = open_blank_tab()
+  tab.add_touch_screen()
+  tab.resize(390, 800)
+  tab.set_frame_rate(10)
+  tab.visit("/")
+  expect not tab.overflows_horizontally(css("html"))
+  tab.finger_down(css("canvas"), 100, 100)
+  wait(1s)
+  tab.cancel_touch()
+  wait(200ms)
+  expect caption(tab).starts_with("It spins back")
+}
+
+// The color at a spot that's given in the stage's units.
+fn color_at(tab: BrowserTab, x: F64, y: F64) -> test_tabs.TestColor {
+  scale = tab.bounding_box(css("canvas")).width / 1280
+  tab.color_at(css("canvas"), x * scale, y * scale)
+}
+
+test "the canvas shows the dress going on, the snow going and then a golden panel" {
+  tab = open_game()
+  pull(tab, 2500ms, 2500ms)
+  (beside_stand, pavement) = (color_at(tab, 596, 504), color_at(tab, 700, 690))
+  expect beside_stand.b > beside_stand.r and pavement.b > 200
+  wait(2200ms)
+  (skirt, cobble) = (color_at(tab, 596, 504), color_at(tab, 700, 676))
+  expect skirt.r > 150 and skirt.r > skirt.b + 60
+  expect cobble.r > cobble.b + 40
+  wait_for_panel(tab)
+  sky = color_at(tab, 430, 280)
+  expect sky.r > 2 * sky.b
+}

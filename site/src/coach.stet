@@ -1,12 +1,42 @@
-// The words under the window.
+// The words under the window. In the first shop they talk the player through it, by playing ahead.
+import ./display { Display, Pull }
 import ./session { Session }
 
+// About how many ticks a person takes to act on what they read.
+const reaction = 18
+
+// A hold that ends in the middle of the first shop's green.
+const good_hold = 150
+
 pub fn caption(session: Session) -> Text {
-  if session.is_frozen() { session.panel().account() } else { session.shop.advice }
+  display = session.display
+  if session.is_demonstration { return "The master dresser is showing how it's done." }
+  if display.is_finished() { return session.panel().account() }
+  if session.shop == :thimble { lesson(display) } else { session.shop.advice }
+}
+
+fn lesson(display: Display) -> Str {
+  (now, mannequin) = (display.tick, display.mannequins[0])
+  match display.dresser {
+    :ready if is_perfect_after(display, Pull { press: now + reaction, release: now + good_hold }) =>
+      "Now! Press, and keep holding."
+    :ready => "Hold to unravel the sweater, and let go to wind on the silk. Wait for your partner…"
+    :pulling(_) if mannequin.spring.wound > mannequin.stand.limit => "Too far! Mind the head!"
+    :pulling(_) if is_perfect_after(display, Pull { press: now, release: now }) => "Let go!"
+    :pulling(_) => "Hold until the arch and the ring are both green."
+    else => "It spins back just as far, and catches whatever its hand touches."
+  }
+}
+
+fn is_perfect_after(take display: Display, pull: Pull) -> Bool {
+  display.play([pull], last_tick: display.tick + 2 * good_hold)
+  display.is_perfect()
 }
 
 // What the one button does just now, and a hint to go with it.
 pub fn button_words(session: Session) -> (Str, Str) {
-  if session.is_frozen() { return ("Tap for the next shop", "or hold to try again") }
-  ("Hold to pull", "Space, mouse or finger")
+  if session.is_demonstration { return ("Watch the button", "or tap to take over") }
+  if not session.is_frozen() { return ("Hold to pull", "Space, mouse or finger") }
+  is_last = session.shop.next() is none
+  (if is_last { "Tap for the cathedral" } else { "Tap for the next shop" }, "or hold to try again")
 }

@@ -49,6 +49,10 @@ pub fn Display.outfits(self) -> List<Outfit> {
   @mannequins.map(mannequin => Outfit.worn_by(mannequin))
 }
 
+pub fn Display.is_perfect(self) -> Bool {
+  @is_finished() and @outfits().all(outfit => outfit.is_perfect())
+}
+
 // Which mannequin has this prop, and how it caught it.
 pub fn Display.captor_of(self, prop: Prop) -> (Int, Catch)? {
   for index, mannequin in @mannequins {

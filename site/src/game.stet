@@ -18,7 +18,7 @@ pub live collection = @saved.value
 // The button stays down until the last key or finger has left it.
 var holders = Set<Holder>()
 
-pub live is_held = not @holders.is_empty()
+pub live is_held = @session.is_held or not @holders.is_empty()
 
 pub fn hold(holder: Holder) {
   speaker.wake()
@@ -64,12 +64,21 @@ pub fn leave_cathedral() { @is_in_cathedral = false }
 
 pub fn visit(shop: Shop) { @session = Session(shop) }
 
+pub fn start_again() { visit(@session.shop) }
+
+pub fn demonstrate() {
+  speaker.wake()
+  @session = Session.demonstration(@session.shop)
+}
+
 pub fn advance(elapsed_ms: F64) {
   if @is_in_cathedral { return }
   before = copy @session
   @session.advance(elapsed_ms)
   for noise in noises.between(before, @session) { speaker.play(noise) }
-  if @session.display.is_finished() and not before.display.is_finished() {
+  if @session.display.is_finished()
+      and not before.display.is_finished()
+      and not @session.is_demonstration {
     panel = @session.panel()
     @saved.change(it => it.add(panel))
   }

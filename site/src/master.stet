@@ -19,7 +19,7 @@ pub fn pulls_for(shop: Shop) -> List<Pull> {
 fn is_perfect_with(shop: Shop, pulls: [Pull]) -> Bool {
   var played = shop.open()
   played.play(pulls)
-  played.is_finished() and played.outfits().all(outfit => outfit.is_perfect())
+  played.is_perfect()
 }
 
 // The compiler plays every window to work this out.

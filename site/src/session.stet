@@ -1,5 +1,6 @@
 // One attempt at one shop's window, as it unfolds in real time.
-import ./display { Display }
+import ./display { Display, is_held_after }
+import ./master
 import ./panel { Panel }
 import ./shops { Shop }
 import ./snow { Snow }
@@ -27,7 +28,9 @@ pub type Session {
   pub readonly shop: Shop,
   pub readonly display: Display,
   pub readonly snow: Snow,
-  is_held: Bool = false,
+  // In a demonstration, the master dresser works the button.
+  pub readonly is_demonstration: Bool = false,
+  pub readonly is_held: Bool = false,
   pause: Int = 0,
   ticks_since_finish: Int = 0,
   // How long the button has been down, for a press that began on the panel.
@@ -41,6 +44,10 @@ pub fn Session.new(shop: Shop) -> Session {
   Session { shop, display, snow: Snow(display.mannequins.size) }
 }
 
+pub fn Session.demonstration(shop: Shop) -> Session {
+  Session { ..Session(shop), is_demonstration: true }
+}
+
 // How long ago the window froze into a panel, if it has.
 pub fn Session.frozen_for(self) -> Int? {
   if @ticks_since_finish >= lingering_ticks { @ticks_since_finish - lingering_ticks } else { none }
@@ -51,6 +58,11 @@ pub fn Session.is_frozen(self) -> Bool { @frozen_for() is not none }
 pub fn Session.panel(self) -> Panel { Panel.of(@shop, @display) }
 
 pub fn Session.press(edit self) {
+  if @is_demonstration {
+    self = Session(@shop)
+    return
+  }
+
   @is_held = true
   if @frozen_for() is some(ticks) and ticks >= freezing_ticks { @panel_press = 0 }
 }
@@ -78,7 +90,13 @@ pub fn Session.advance(edit self, elapsed_ms: F64) {
 
 fn Session.step(edit self) {
   if @display.is_finished() { @ticks_since_finish += 1 }
-  if @is_frozen() { @time_panel_press() } else { @step_window() }
+  if not @is_frozen() {
+    @step_window()
+  } else if @is_demonstration {
+    self = Session(@shop)
+  } else {
+    @time_panel_press()
+  }
 }
 
 fn Session.time_panel_press(edit self) {
@@ -87,6 +105,10 @@ fn Session.time_panel_press(edit self) {
 }
 
 fn Session.step_window(edit self) {
+  if @is_demonstration {
+    @is_held = is_held_after(master.pulls_for(@shop), @display.tick)
+  }
+
   @display.step(@is_held)
   @snow.melt(@display.outfits())
   for caught in @display.fresh_catches() {

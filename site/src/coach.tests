@@ -1,0 +1,17 @@
+fn obey(edit session: Session, words: Str, slowness: Int) {
+  while caption(session) != words {
+    expect session.display.tick < 2000
+    session.advance(1000.0 / 60)
+  }
+
+  for _ in 0..slowness { session.advance(1000.0 / 60) }
+}
+
+test "doing as the coach says dresses the window, even half a second late" {
+  var session = Session(:thimble)
+  obey(edit session, "Now! Press, and keep holding.", each(0, 15, 30))
+  session.press()
+  obey(edit session, "Let go!", each(0, 15, 30))
+  _ = session.release()
+  obey(edit session, "Perfectly dressed, and all the snow has melted.", 0)
+}

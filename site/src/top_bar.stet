@@ -1,0 +1,61 @@
+// The controls above the window. The game can be played through without any of them.
+import icons { Icon }
+import widgets/tooltips
+import ./game
+import ./shops { Shop }
+import ./speaker
+
+pub view TopBar() {
+  <header>
+    <h1>"Unwinding Winter"</h1>
+    <Street/>
+    <Tools/>
+  </header>
+  <tooltips.Tooltips/>
+}
+
+view Street() {
+  <nav aria-label="Shops">
+    for shop in Shop.all {
+      candles = game.collection.most_candles(shop)
+      <button
+        class="shop plain"
+        aria-label={shop.sign}
+        data-tip={shop.sign}
+        aria-description="{candles} of 3 candles"
+        aria-current={shop == game.session.shop}
+        on.click={game.visit(shop)}
+      >
+        "{Int(shop) + 1}"
+        <span class="candles">
+          for candle in 0..3 { <span class.lit={candle < candles}></span> }
+        </span>
+      </button>
+    }
+  </nav>
+}
+
+view Tools() {
+  <div class="tools">
+    <button
+      class="ghost icon"
+      aria-label="Start again"
+      data-tip="Start again"
+      data-tip-keys="R"
+      on.click={game.start_again()}
+    >
+      <Icon name={icons.rotate_ccw}/>
+    </button>
+    <button class="ghost" on.click={game.demonstrate()}><Icon name={icons.eye}/>"Show me"</button>
+    <button class="ghost" on.click={game.enter_cathedral()}>
+      <Icon name={icons.church}/>"Cathedral"
+    </button>
+    <button
+      class="ghost icon"
+      aria-label={if speaker.is_on { "Mute" } else { "Unmute" }}
+      on.click={speaker.toggle()}
+    >
+      <Icon name={if speaker.is_on { icons.volume_2 } else { icons.volume_x }}/>
+    </button>
+  </div>
+}
