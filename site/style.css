@@ -31,7 +31,7 @@ main > header {
 }
 
 h1, h2 { margin: 0; color: var(--gold); font-variant: small-caps; letter-spacing: 0.04em }
-h1 { font-size: 1.6rem; white-space: nowrap }
+h1 { font-size: 1.6rem; line-height: 1 }
 
 nav { display: flex; justify-content: center; gap: 0.35rem }
 
@@ -125,7 +125,13 @@ canvas { display: block; aspect-ratio: 1280 / 780; height: auto; border-radius: 
   .pull { width: 100%; height: min(8rem, 16dvh); font-size: 1.6rem }
 }
 
-/* A phone on its side has none, so the words and the button go beside the window. */
+/* The top bar stays on one line, and its words are left for screen readers. */
+@media (max-width: 52rem) and (orientation: landscape) {
+  .tools button { position: relative }
+  .tools span { position: absolute; width: 1px; overflow: hidden; opacity: 0 }
+}
+
+/* A phone on its side has no height to spare, so the words and the button go beside the window. */
 @media (max-height: 30rem) and (orientation: landscape) {
   main > header { padding: 0.2rem 0.6rem }
   h1 { font-size: 1rem }
@@ -133,5 +139,5 @@ canvas { display: block; aspect-ratio: 1280 / 780; height: auto; border-radius: 
   .play { grid-template: minmax(0, 1fr) / minmax(0, 1fr) 12rem }
   .play footer { flex-direction: column; height: auto; padding: 0.6rem }
   .play footer p { font-size: 1rem }
-  .pull { width: 100%; height: 5rem }
+  .pull { width: 100%; height: 5rem; font-size: 1rem }
 }

@@ -34,6 +34,7 @@ fn page_key_down(event: KeyEvent) {
 fn hold_on_key(event: KeyEvent, key: Str) {
   if event.key != key { return }
   event.prevent_default()
+  Window.focus("pull")
   if not event.repeat { game.hold(:key(key)) }
 }
 
@@ -63,7 +64,12 @@ view Page() {
       </div>
       <footer>
         <p role="status">{coach.caption(game.session)}</p>
-        <button class="pull" class.held={game.is_held} on.keydown={hold_on_key(event, "Enter")}>
+        <button
+          id="pull"
+          class="pull"
+          class.held={game.is_held}
+          on.keydown={hold_on_key(event, "Enter")}
+        >
           (label, hint) = coach.button_words(game.session)
           <span>{label}</span>
           <small>{hint}</small>

@@ -138,13 +138,44 @@ test "a tap takes over from the master, and R starts again in the middle of a pu
   expect caption(tab).ends_with("Wait for your partner…")
 }
 
-test "a touch that the browser cancels lets go of the thread" {
+fn open_on_phone() -> BrowserTab {
   tab = open_blank_tab()
   tab.add_touch_screen()
   tab.resize(390, 800)
   tab.set_frame_rate(10)
   tab.visit("/")
-  expect not tab.overflows_horizontally(css("html"))
+  tab
+}
+
+test "the page fits a phone either way up, and a small window" {
+  tab = open_on_phone()
+  for size in [(360, 740), (667, 375), (760, 600)] {
+    tab.resize(size.0, size.1)
+    expect not tab.overflows_horizontally(css("html"))
+  }
+}
+
+test "the tap that opens the cathedral doesn't close it again" {
+  tab = open_on_phone()
+  tab.tap("The Grand Emporium")
+  pull(tab, 0s, 500ms)
+  wait_for_panel(tab)
+  tab.tap(css(".pull"))
+  wait(500ms)
+  expect tab.is_visible("The Cathedral")
+}
+
+test "leaving the tab lets go of the button" {
+  tab = open_game()
+  tab.key_down("space")
+  wait(500ms)
+  tab.hide()
+  tab.show()
+  expect not is_button_down(tab)
+}
+
+test "a touch that the browser cancels lets go of the thread" {
+  tab = open_on_phone()
   tab.finger_down(css("canvas"), 100, 100)
   wait(1s)
   tab.cancel_touch()

@@ -1,6 +1,6 @@
 // A window in play: a row of mannequins, the props that pass them, and the dresser who pulls. It
 // moves in whole ticks, and its only input is whether the button is held.
-import ./mannequin { Catch, Mannequin, Stand }
+import ./mannequin { Catch, Mannequin, Stand, is_touching }
 import ./outfit { Outfit }
 import ./props { Kind, Prop }
 import ./spring { full_turn }
@@ -86,10 +86,31 @@ pub fn Display.is_snagged(self, index: Int) -> Bool {
   @captor_of(@mannequins[index].stand.loose_thread()) is not none
 }
 
+// Whatever has just been caught is touching the hand, where the two of them are at this tick.
+spec fn are_new_catches_in_hand(before: [Mannequin], after: [Mannequin], tick: Int) -> Bool {
+  after.size == before.size and every index, mannequin in after {
+    every caught in mannequin.catches {
+      before[index].catches.has(caught)
+        or is_touching(mannequin.stand, mannequin.spring.angle(), caught.prop, tick)
+    }
+  }
+}
+
 pub fn Display.step(edit self, is_held: Bool) {
+  claim @tick == old @tick + 1
+  claim are_new_catches_in_hand(old @mannequins, @mannequins, @tick)
+
   @tick += 1
   @move_dresser(is_held)
-  for index in 0..@mannequins.size { @spin(index) }
+  for index in 0..@mannequins.size {
+    invariant @tick == old @tick + 1
+    invariant are_new_catches_in_hand(old @mannequins, @mannequins, @tick)
+    invariant every later in index..@mannequins.size {
+      @mannequins[later].catches == (old @mannequins)[later].catches
+    }
+
+    @spin(index)
+  }
 }
 
 fn Display.move_dresser(edit self, is_held: Bool) {

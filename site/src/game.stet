@@ -38,7 +38,7 @@ pub fn let_go(holder: Holder) {
 // A key that's let go in another window is never reported.
 task let_go_on_leaving {
   loop {
-    await Window.wait_for(["blur"])
+    await Window.wait_for(["blur", "visibilitychange"])
     drop_everything()
   }
 }

@@ -7,7 +7,7 @@ pub fn pulls_for(shop: Shop) -> List<Pull> {
   match shop {
     :thimble => [Pull { press: 150, release: 300 }]
     :jubilee => [Pull { press: 135, release: 305 }]
-    :rung => [Pull { press: 185, release: 322 }]
+    :rung => [Pull { press: 195, release: 331 }]
     :pomfret => [Pull { press: 650, release: 852 }]
     :twins => [Pull { press: 90, release: 262 }]
     :bridal => [Pull { press: 52, release: 186 }, Pull { press: 748, release: 918 }]

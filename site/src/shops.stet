@@ -47,7 +47,7 @@ fn Shop.props(self) -> List<Prop> {
     :thimble => carried(:silk, :right)
     :jubilee => carried(:silk, :right)
       + [Prop { kind: :bunting, route: :hoisted(640), lap: 270, head_start: 150 }]
-    :rung => carried(:silk, :left) + [crossing(:ladder, :right, head_start: 40)]
+    :rung => carried(:silk, :left) + [crossing(:ladder, :right, head_start: 15)]
     :pomfret => carried(:silk, :right) + [crossing(:trousers, :left, lap: 1080, head_start: 180)]
     :twins => carried(:silk, :right)
     :bridal => carried(:remnant, :right) + [

@@ -18,6 +18,7 @@ pub fn toggle() { @saved.set(not @is_on) }
 pub action wake() {
   overlap if running
 
+  if window.supports("UserActivation") and not navigator.user_activation.is_active { return }
   if @audio is none and window.supports("AudioContext") { @audio = AudioContext() }
   context = @audio else return
 

@@ -46,9 +46,11 @@ view Tools() {
     >
       <Icon name={icons.rotate_ccw}/>
     </button>
-    <button class="ghost" on.click={game.demonstrate()}><Icon name={icons.eye}/>"Show me"</button>
+    <button class="ghost" on.click={game.demonstrate()}>
+      <Icon name={icons.eye}/><span>"Show me"</span>
+    </button>
     <button class="ghost" on.click={game.enter_cathedral()}>
-      <Icon name={icons.church}/>"Cathedral"
+      <Icon name={icons.church}/><span>"Cathedral"</span>
     </button>
     <button
       class="ghost icon"

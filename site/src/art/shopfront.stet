@@ -20,9 +20,9 @@ table sky_hue(shop: Shop) -> F64 {
   :thimble  => 224
   :jubilee  => 244
   :rung     => 200
-  :pomfret  => 268
+  :pomfret  => 258
   :twins    => 214
-  :bridal   => 292
+  :bridal   => 276
   :oompah   => 188
   :emporium => 236
 }

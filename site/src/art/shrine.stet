@@ -53,13 +53,16 @@ pub fn frost(part: F64) -> Glass {
   glass
 }
 
+table heaven_tint(candles: Int) -> Tint {
+  3    => hsl(36, 96, 50)
+  2    => hsl(278, 66, 32)
+  1    => hsl(340, 78, 30)
+  else => hsl(6, 80, 27)
+}
+
 fn heavens(panel: Panel) -> Glass {
   sun: Spot = (middle, 108)
-  var glass = shopfront.radiance(
-    sun,
-    if panel.is_perfect() { hsl(36, 96, 50) } else { hsl(340, 78, 30) },
-    rings: 9,
-  )
+  var glass = shopfront.radiance(sun, heaven_tint(panel.candles()), rings: 9)
   glass.add(seasons.sun(F64(panel.percent_thawed()) / 100, 0).scaled(0.8).at(sun))
   glass
 }
