@@ -29,7 +29,7 @@ The proofs are about calls that return. That nothing panics is only tested.
 
 **It catches only what it visibly touches.**
 - Proved: whatever is caught on a tick has a point in common with the hand on that tick. There the hand is a disc, and a prop is a rectangle. A mannequin's outfit has no silk or prop that it didn't catch.
-- Tested: that this can be seen. Each prop's picture covers its rectangle, the picture of a catch shows the hand on the prop with nothing over them, and every catch gets a frame however slow the screen is.
+- Tested: that this can be seen. Each prop's picture covers its rectangle, the picture of a catch shows the hand on the prop with no other prop or person over them, and every catch gets a frame however slow the screen is.
 
 **Every window can be dressed perfectly with the one button.**
 - Proved: site/src/master.stet has the presses for each shop, and the compiler plays them all to a perfect finish.

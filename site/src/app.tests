@@ -1,4 +1,8 @@
+import json
 import test_tabs { BrowserTab, becomes_true, css, open_blank_tab, wait }
+import ./collection { Collection }
+import ./outfit { Outfit }
+import ./panel { Panel }
 
 with test_tabs
 
@@ -201,4 +205,23 @@ test "the canvas shows the dress going on, the snow going and then a golden pane
   wait_for_panel(tab)
   sky = color_at(tab, 430, 280)
   expect sky.r > 2 * sky.b
+}
+
+test "the cathedral shows the newest twelve panels, and the rest when asked" {
+  panels = List.filled_by(13, index => {
+    Panel {
+      shop: if index == 0 { :rung } else { :jubilee },
+      outfits: [Outfit { wool_rows: 1 - index / 7, patches: index % 7 }],
+    }
+  })
+
+  tab = open_game()
+  tab.store(:local, "cathedral", json.encode(Collection { panels }))
+  tab.click("Cathedral")
+  expect tab.count(css("figure")) == 12
+  tab.click("Show older panels")
+  captions = tab.texts(css("figcaption p"))
+  expect captions[0] == "The Jubilee Stores. The silk melted 83% of the snow."
+  expect captions[12] == "Rung & Rung. Too little pull: there's wool left. No silk went on."
+  expect not tab.is_visible("Show older panels")
 }

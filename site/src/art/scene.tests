@@ -1,5 +1,6 @@
+import ../display { Pull }
 import ../shops { Shop }
-import ./inspect { tint_at }
+import ./inspect { count_panes, tint_at }
 import ./shapes { polar }
 
 // Whether the finished picture has the open hand at one spot, and the prop just beside it.
@@ -45,4 +46,12 @@ test "the ring is blue, then red as the partner passes, then green for the silk 
   var display = Shop.thimble.open()
   display.play([], last_tick: tick)
   expect reach(display, display.mannequins[0]).pieces.last()?.tint == tint
+}
+
+test "caught trousers leave the manager and appear on the mannequin" {
+  var display = Shop.pomfret.open()
+  expect count_panes(traffic.traffic(display), tints.tweed) == 3
+  display.play([Pull { press: 110, release: 310 }])
+  expect count_panes(traffic.traffic(display), tints.tweed) == 0
+  expect count_panes(dressed(display.mannequins[0], 0, display.tick), tints.tweed) == 3
 }
