@@ -40,3 +40,7 @@ test "a goose spoils an outfit, and a neighbor's thread doesn't" {
   expect not after_spin(1500, [:silk, :goose]).is_perfect()
   expect after_spin(1500, [:silk, :thread]).is_perfect()
 }
+
+test "a second and a third accident are worn too" {
+  expect after_spin(1500, [:goose, :silk, :ladder, :cake]).accidents.size == 3
+}

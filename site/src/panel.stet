@@ -18,6 +18,13 @@ pub table Virtue | label: Str {
 }
 
 pub fn Panel.of(shop: Shop, display: Display) -> Panel {
+  // Nothing that happened in the window is left off its panel.
+  claim result.shop == shop and result.has_dresser_fallen == display.has_dresser_fallen
+  claim result.outfits.size == display.mannequins.size
+  claim every index, mannequin in display.mannequins {
+    result.outfits[index] == Outfit.worn_by(mannequin)
+  }
+
   Panel { shop, outfits: display.outfits(), has_dresser_fallen: display.has_dresser_fallen }
 }
 
@@ -42,7 +49,13 @@ pub fn Panel.is_perfect(self) -> Bool {
   @has(:temperance) and @has(:abundance) and @has(:mercy)
 }
 
-pub fn Panel.accidents(self) -> List<Kind> { @outfits.flat_map(outfit => outfit.accidents) }
+pub fn Panel.accidents(self) -> List<Kind> {
+  claim every kind: Kind {
+    result.has(kind) == @outfits.any(outfit => outfit.accidents.has(kind))
+  }
+
+  @outfits.flat_map(outfit => outfit.accidents)
+}
 
 fn Panel.lost_heads(self) -> Int { @outfits.count(outfit => not outfit.has_head) }
 

@@ -1,3 +1,5 @@
+import ./display { Pull }
+
 const perfect = Outfit { wool_rows: 0, patches: 6 }
 
 fn verdict(outfits: [Outfit]) -> (Int, Text, Text) {
@@ -37,4 +39,13 @@ test "everything goes wrong at once" {
       "The Last Judgment",
       "Too much pull: 2 heads went next door. You wound on the goose and your partner. No silk went on.",
     )
+}
+
+test "a snapped thread is remembered after the dresser has got up again" {
+  var display = Shop.bridal.open()
+  display.play([Pull { press: 0, release: 400 }, Pull { press: 748, release: 918 }])
+  expect display.is_finished()
+  panel = Panel.of(:bridal, display)
+  expect panel.has_dresser_fallen
+  expect panel.account().starts_with("The thread snapped. Too much pull: 1 head went next door.")
 }

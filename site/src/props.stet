@@ -23,6 +23,12 @@ pub fn Kind.is_silk(self) -> Bool { self is :silk | :remnant }
 
 pub fn Kind.is_accident(self) -> Bool { not @is_silk() and self != :thread }
 
+// Other claims lean on those two, so this says just which kinds they mean.
+claim every kind: Kind {
+  kind.is_silk() == (kind == :silk or kind == :remnant)
+    and kind.is_accident() == (kind is not :silk | :remnant | :thread)
+}
+
 pub fn Kind.has_porter(self) -> Bool { self is :ladder | :cake | :tuba }
 
 pub type Route = fixed(x: Int) | crossing(from: Int, to: Int) | hoisted(x: Int) | swinging(x: Int)
