@@ -50,6 +50,10 @@ pub fn Display.outfits(self) -> List<Outfit> {
 }
 
 pub fn Display.is_perfect(self) -> Bool {
+  claim result == (@dresser == :finished and every mannequin in @mannequins {
+    Outfit.worn_by(mannequin) == Outfit { wool_rows: 0, patches: 6, has_head: true, accidents: [] }
+  })
+
   @is_finished() and @outfits().all(outfit => outfit.is_perfect())
 }
 

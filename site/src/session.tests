@@ -67,3 +67,17 @@ test "a hold on the panel starts again, and doesn't go on to pull" {
   expect (session.shop, session.display.dresser) == (:rung, :ready)
   expect not session.release()
 }
+
+test "Show me dresses every window perfectly on any screen, and then hands it back" {
+  (shop, frame_ms) = (Shop.all[each(0..Shop.all.size)], each(7.0, 33.0, 250.0))
+  var session = Session.demonstration(shop), last = Session(shop)
+  while session.is_demonstration {
+    expect session.display.tick < 1500
+    last = session
+    session.advance(frame_ms)
+  }
+
+  expect last.display.is_finished() and last.panel().candles() == 3
+  expect last.snow.thaw() == 1
+  expect (session.shop, session.display.dresser) == (shop, :ready)
+}
