@@ -32,6 +32,8 @@ pub type Display {
       mannequin.spring.phase == :spent and mannequin.spring.spun_back == mannequin.spring.wound
     }
   }
+  // A fall is never forgotten, since it earns a halo.
+  claim if @dresser is :fallen(_) { @has_dresser_fallen }
 
 pub fn Display.new(stands: [Stand], props: [Prop]) -> Display {
   require not stands.is_empty()
@@ -50,9 +52,11 @@ pub fn Display.outfits(self) -> List<Outfit> {
 }
 
 pub fn Display.is_perfect(self) -> Bool {
-  claim result == (@dresser == :finished and every mannequin in @mannequins {
-    Outfit.worn_by(mannequin) == Outfit { wool_rows: 0, patches: 6, has_head: true, accidents: [] }
-  })
+  claim result
+    == (@dresser == :finished and every mannequin in @mannequins {
+      Outfit.worn_by(mannequin)
+        == Outfit { wool_rows: 0, patches: 6, has_head: true, accidents: [] }
+    })
 
   @is_finished() and @outfits().all(outfit => outfit.is_perfect())
 }
@@ -90,24 +94,55 @@ pub fn Display.is_snagged(self, index: Int) -> Bool {
   @captor_of(@mannequins[index].stand.loose_thread()) is not none
 }
 
-// Whatever has just been caught is touching the hand, where the two of them are at this tick.
+// Whatever has just been caught is touching the hand, where the two of them are at this tick. It's
+// marked with this tick too, which is how the picture knows to show the touch.
 spec fn are_new_catches_in_hand(before: [Mannequin], after: [Mannequin], tick: Int) -> Bool {
   after.size == before.size and every index, mannequin in after {
     every caught in mannequin.catches {
       before[index].catches.has(caught)
-        or is_touching(mannequin.stand, mannequin.spring.angle(), caught.prop, tick)
+        or (caught.tick == tick
+          and is_touching(mannequin.stand, mannequin.spring.angle(), caught.prop, tick))
     }
   }
 }
 
+// No turn and no catch is forgotten, and a spring that has been let go is wound no further.
+spec fn carries_on(before: Mannequin, after: Mannequin) -> Bool {
+  after.stand == before.stand
+    and after.spring.wound >= before.spring.wound
+    and after.spring.spun_back >= before.spring.spun_back
+    and (not before.spring.is_released()
+      or (after.spring.is_released() and after.spring.wound == before.spring.wound))
+    and every caught in before.catches { after.catches.has(caught) }
+}
+
+// One that's spinning back neither stalls nor jumps home.
+spec fn keeps_spinning(before: Mannequin, after: Mannequin) -> Bool {
+  before.spring.phase != :spinning_back
+    or 1 <= after.spring.spun_back - before.spring.spun_back <= 28
+}
+
 pub fn Display.step(edit self, is_held: Bool) {
-  claim @tick == old @tick + 1
+  claim @tick == old @tick + 1 and @props == old @props
   claim are_new_catches_in_hand(old @mannequins, @mannequins, @tick)
+  claim every index, before in old @mannequins {
+    carries_on(before, @mannequins[index]) and keeps_spinning(before, @mannequins[index])
+  }
+
+  claim @has_dresser_fallen == (old @has_dresser_fallen or @dresser is :fallen(_))
 
   @tick += 1
   @move_dresser(is_held)
   for index in 0..@mannequins.size {
-    invariant @tick == old @tick + 1
+    invariant @tick == old @tick + 1 and @props == old @props
+    invariant @has_dresser_fallen == (old @has_dresser_fallen or @dresser is :fallen(_))
+    invariant every other, before in old @mannequins { carries_on(before, @mannequins[other]) }
+    invariant every done in 0..index { keeps_spinning((old @mannequins)[done], @mannequins[done]) }
+    invariant every later in index..@mannequins.size {
+      (old @mannequins)[later].spring.phase != :spinning_back
+        or @mannequins[later].spring == (old @mannequins)[later].spring
+    }
+
     invariant are_new_catches_in_hand(old @mannequins, @mannequins, @tick)
     invariant every later in index..@mannequins.size {
       @mannequins[later].catches == (old @mannequins)[later].catches
