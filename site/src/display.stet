@@ -71,6 +71,10 @@ pub fn Display.captor_of(self, prop: Prop) -> (Int, Catch)? {
 }
 
 pub fn Display.fresh_catches(self) -> List<Catch> {
+  claim result.is_empty() == every mannequin in @mannequins {
+    every caught in mannequin.catches { caught.tick != @tick }
+  }
+
   @mannequins.flat_map(mannequin => mannequin.catches.filter(caught => caught.tick == @tick))
 }
 

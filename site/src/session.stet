@@ -73,10 +73,24 @@ pub fn Session.release(edit self) -> Bool {
   @panel_press.take() is not none
 }
 
+// Whether each catch was already there, or else was made at `tick`.
+spec fn are_new_catches_at(before: Display, after: Display, tick: Int?) -> Bool {
+  every index, mannequin in after.mannequins {
+    every caught in mannequin.catches {
+      tick == some(caught.tick)
+        or (index < before.mannequins.size and before.mannequins[index].catches.has(caught))
+    }
+  }
+}
+
 // Moves on by one frame. A catch ends the frame early, so it's drawn however slow the screen is.
 pub fn Session.advance(edit self, elapsed_ms: F64) {
+  claim are_new_catches_at(old @display, @display, @display.tick)
+
   @spare_ms += elapsed_ms.clamp(0, longest_frame_ms)
   while @spare_ms >= tick_ms {
+    invariant are_new_catches_at(old @display, @display, none)
+
     @spare_ms -= tick_ms
     if @pause > 0 {
       @pause -= 1
@@ -84,11 +98,21 @@ pub fn Session.advance(edit self, elapsed_ms: F64) {
     }
 
     @step()
-    if @pause > 0 { @spare_ms = min(@spare_ms, tick_ms / 2) }
+    if @pause > 0 {
+      @spare_ms = min(@spare_ms, tick_ms / 2)
+      return
+    }
   }
 }
 
 fn Session.step(edit self) {
+  // Whatever is caught starts a pause.
+  claim are_new_catches_at(
+    old @display,
+    @display,
+    if @pause > 0 { some(@display.tick) } else { none },
+  )
+
   if @display.is_finished() { @ticks_since_finish += 1 }
   if not @is_frozen() {
     @step_window()
@@ -111,7 +135,7 @@ fn Session.step_window(edit self) {
 
   @display.step(@is_held)
   @snow.melt(@display.outfits())
-  for caught in @display.fresh_catches() {
+  if @display.fresh_catches().last() is some(caught) {
     @pause = if caught.prop.kind.is_accident() { accident_pause } else { catch_pause }
   }
 }
