@@ -1,9 +1,7 @@
 // Draws whole frames. What never moves is painted once, and kept.
 import browser
+import ./art/frame
 import ./art/glass { Glass }
-import ./art/next_door { next_door }
-import ./art/scene
-import ./art/seasons
 import ./art/shapes { progress }
 import ./art/shopfront
 import ./art/shrine
@@ -68,13 +66,14 @@ fn Screen.draw_panel(edit self, panel: Panel, frozen: F64) {
 }
 
 fn Screen.draw_window(self, session: Session) {
-  (display, snow) = (session.display, session.snow)
-  stamp(@pen, @backdrop)
-  paint(@pen, seasons.sky(snow.thaw(), display.tick))
-  paint(@pen, scene.figures(display))
-  stamp(@pen, @facade)
-  paint(@pen, seasons.street(display, snow))
-  paint(@pen, next_door(display))
+  for next in frame.layers(session.display, session.snow) {
+    match next {
+      :backdrop => stamp(@pen, @backdrop)
+      :facade => stamp(@pen, @facade)
+      :moving(glass) => paint(@pen, glass)
+    }
+  }
+
   painter.bloom(@pen, @small)
 }
 

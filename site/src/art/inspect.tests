@@ -1,7 +1,10 @@
 // Helpers for tests that read a picture back.
-import ./glass { Glass }
+import ./glass { Glass, Piece }
 import ./shapes { Spot }
 import ./tints { Tint }
+
+// A hand, and the sliver round it where the thing that it touches has to show.
+pub const hand_and_rim = 12.6
 
 fn encloses(outline: [Spot], spot: Spot) -> Bool {
   var is_inside = false
@@ -18,6 +21,40 @@ fn encloses(outline: [Spot], spot: Spot) -> Bool {
 // The tint of the topmost pane at a spot.
 pub fn tint_at(glass: Glass, spot: Spot) -> Tint? {
   glass.pieces.last_where(piece => piece.finish == :pane and encloses(piece.outline, spot))?.tint
+}
+
+fn distance_to_edge(spot: Spot, from: Spot, to: Spot) -> F64 {
+  (across, down) = (to.0 - from.0, to.1 - from.1)
+  (x, y) = (spot.0 - from.0, spot.1 - from.1)
+  if from == to { return x.hypot(y) }
+  part = ((x * across + y * down) / (across * across + down * down)).clamp(0, 1)
+  (x - part * across).hypot(y - part * down)
+}
+
+fn is_near(piece: Piece, spot: Spot, radius: F64) -> Bool {
+  outline = piece.outline
+  (edges, margin) = match piece.finish {
+    :line(width) => (outline.size - 1, width / 2)
+    else => (outline.size, 0.0)
+  }
+
+  for edge in 0..edges {
+    if distance_to_edge(spot, outline[edge], outline[(edge + 1) % outline.size]) <= radius + margin { return true }
+  }
+
+  piece.finish is not :line(_) and encloses(outline, spot)
+}
+
+fn is_see_through(piece: Piece) -> Bool {
+  match piece.finish {
+    :light(strength) | :gleam(strength) => strength < 0.4
+    else => false
+  }
+}
+
+// Whatever could hide something within `radius` of a spot, in the order that it's painted.
+pub fn pieces_near(glass: Glass, spot: Spot, radius: F64) -> List<Piece> {
+  glass.pieces.filter(piece => not is_see_through(piece) and is_near(piece, spot, radius))
 }
 
 pub fn count_panes(glass: Glass, tint: Tint) -> Int {

@@ -1,6 +1,7 @@
 import ../display { Pull }
+import ../mannequin { hand_at }
 import ../shops { Shop }
-import ./inspect { count_panes, tint_at }
+import ./inspect { count_panes, hand_and_rim, pieces_near, tint_at }
 
 const face = tints.plaster.lighter(6)
 
@@ -18,4 +19,28 @@ test "too hard a pull sends every head in the row next door" {
 
 test "a good pull leaves the china alone" {
   expect after_holding(:oompah, 170) == tea_service().at(shelf)
+}
+
+test "no head or splinter flies in front of an open hand, however long the pull" {
+  set_time_limit(120s)
+  shop = Shop.all[each(0..Shop.all.size)]
+  for hold in 150..=330 {
+    var display = shop.open()
+    while not display.is_finished() {
+      display.step(display.dresser != :pulling(hold))
+      if display.mannequins.all(mannequin => mannequin.has_head()) { continue }
+      for mannequin in display.mannequins {
+        if mannequin.spring.phase != :spinning_back { continue }
+        hand = hand_at(mannequin.stand.x, mannequin.spring.angle())
+        expect pieces_near(next_door(display), (F64(hand.x), F64(hand.y)), hand_and_rim).is_empty()
+      }
+    }
+
+    // These holds go all the way from one that costs no head to one that snaps the thread.
+    if hold == 150 {
+      expect display.mannequins.all(mannequin => mannequin.has_head())
+    }
+
+    if hold == 330 { expect display.has_dresser_fallen }
+  }
 }

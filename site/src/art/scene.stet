@@ -112,14 +112,28 @@ fn reach_tint(display: Display, mannequin: Mannequin) -> Tint {
   if near.any(kind => kind.is_accident()) { tints.ruby.lighter(10) } else { tints.shoot }
 }
 
+// The radius of a flash, without its rays.
+pub const flash_core = 26.0
+
+// Where each hand is that's catching something at this very tick.
+pub fn flashes(display: Display) -> List<Spot> {
+  display.mannequins
+    .filter(mannequin => mannequin.catches.any(caught => caught.tick == display.tick))
+    .map(hand_spot)
+}
+
+fn hand_spot(mannequin: Mannequin) -> Spot {
+  on_stage(mannequin, dummy.hand_place(mannequin.spring.angle()))
+}
+
 // Each thing that's being caught at this very tick, with a flash behind it.
 fn touches(mannequin: Mannequin, tick: Int) -> Glass {
   var glass = Glass()
   fresh = mannequin.catches.filter(caught => caught.tick == tick)
   if fresh.is_empty() { return glass }
-  hand = on_stage(mannequin, dummy.hand_place(mannequin.spring.angle()))
+  hand = hand_spot(mannequin)
   is_accident = fresh.any(caught => caught.prop.kind.is_accident())
-  glass.pane(star(hand, 26, 56, 10), if is_accident { tints.coral } else { tints.ivory })
+  glass.pane(star(hand, flash_core, 56, 10), if is_accident { tints.coral } else { tints.ivory })
   for caught in fresh {
     glass.add(traffic.on_route(goods.picture(caught.prop.kind, tick), caught.prop, tick))
   }

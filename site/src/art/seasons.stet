@@ -5,6 +5,7 @@ import ../snow { Snow, full_depth, is_lit }
 import ./dummy { on_stage }
 import ./faces { Mood }
 import ./glass { Glass }
+import ./scene
 import ./shapes { Spot, between, box, disc, leaf, limb, mix, oval, polar, progress, scatter, sine }
 import ./shopfront { middle, pavement, sill, street_height, street_width }
 import ./tints { hsl }
@@ -50,7 +51,7 @@ pub fn street(display: Display, snow: Snow) -> Glass {
   glass.add(drifts(snow))
   glass.add(beams(display))
   glass.add(crocuses(snow, display.tick))
-  glass.add(snowfall(snow.thaw(), display.tick))
+  glass.add(snowfall(snow.thaw(), display.tick, scene.flashes(display)))
   glass
 }
 
@@ -117,13 +118,15 @@ fn crocuses(snow: Snow, tick: Int) -> Glass {
   glass
 }
 
-// The flakes turn to petals as spring comes.
-fn snowfall(thaw: F64, tick: Int) -> Glass {
+// The flakes turn to petals as spring comes. They're lost in the flash of a catch, since one petal
+// is large enough to hide a touch.
+fn snowfall(thaw: F64, tick: Int, flashes: [Spot]) -> Glass {
   var glass = Glass()
   for flake in 0..60 {
     speed = 0.5 + scatter(flake)
     x = scatter(flake + 100) * street_width + 24 * sine(F64(tick + flake * 40) * speed)
     y = (scatter(flake + 200) * street_height + F64(tick) * speed).floor_mod(street_height)
+    if flashes.any(flash => (flash.0 - x).hypot(flash.1 - y) < scene.flash_core) { continue }
     if progress(flake, 60) < thaw {
       glass.paint(leaf((x, y), 5 + 4 * speed, F64(tick * 2 + flake * 70)), tints.rose.lighter(14))
     } else {

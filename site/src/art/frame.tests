@@ -1,0 +1,70 @@
+import ../mannequin { Catch, Mannequin, hand_at }
+import ../shops { Shop }
+import ./dummy
+import ./goods
+import ./inspect { hand_and_rim, pieces_near }
+import ./shopfront
+import ./traffic
+
+fn whole(shop: Shop, display: Display, snow: Snow) -> Glass {
+  var glass = Glass()
+  for layer in layers(display, snow) {
+    glass.add(match layer {
+      :backdrop => shopfront.backdrop(shop)
+      :facade => shopfront.facade(shop)
+      :moving(picture) => picture
+    })
+  }
+
+  glass
+}
+
+// Whether the prop and then the open hand are the last things painted on and around the hand.
+fn is_in_plain_view(picture: Glass, mannequin: Mannequin, caught: Catch) -> Bool {
+  point = hand_at(mannequin.stand.x, caught.angle)
+  hand = (F64(point.x), F64(point.y))
+  var touch =
+    traffic.on_route(goods.picture(caught.prop.kind, caught.tick), caught.prop, caught.tick)
+  if pieces_near(touch, hand, 12).is_empty() { return false }
+  touch.add(dummy.hand(caught.angle, true).at((F64(mannequin.stand.x), 600)))
+  (painted, wanted) =
+    (pieces_near(picture, hand, hand_and_rim), pieces_near(touch, hand, hand_and_rim))
+  painted.size >= wanted.size and painted[painted.size - wanted.size..] == wanted
+}
+
+// Plays a window to its end, with a pull every 400 ticks, and returns the ticks of its catches.
+fn watch_catches(shop: Shop, press: Int, hold: Int) -> List<Int> {
+  var display = shop.open(), ticks = List<Int>()
+  var snow = Snow(display.mannequins.size)
+  display.play([], last_tick: press)
+  while not display.is_finished() {
+    display.step((display.tick - press) % 400 < hold)
+    snow.melt(display.outfits())
+    for mannequin in display.mannequins {
+      for caught in mannequin.catches.filter(caught => caught.tick == display.tick) {
+        expect is_in_plain_view(whole(shop, display, snow), mannequin, caught)
+        ticks.push(display.tick)
+      }
+    }
+  }
+
+  ticks
+}
+
+test "nothing in the whole frame is painted over a catch, after a short, good or wild pull" {
+  set_time_limit(120s)
+  (shop, hold) = (Shop.all[each(0..Shop.all.size)], each(100, 170, 245, 330))
+  var catches = 0
+  for press in 0..1080 by 83 { catches += watch_catches(shop, press, hold).size }
+  expect catches > 0
+}
+
+test "a falling petal doesn't hide a catch" {
+  (shop, press, hold, tick) = each(
+    (Shop.emporium, 1074, 140, 1353),
+    (Shop.emporium, 4277, 200, 4703),
+    (Shop.oompah, 15015, 330, 15386),
+    (Shop.bridal, 18343, 140, 18885),
+  )
+  expect watch_catches(shop, press, hold).has(tick)
+}
