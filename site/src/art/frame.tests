@@ -1,8 +1,11 @@
 import ../mannequin { Catch, Mannequin, hand_at }
+import ../master
+import ../outfit { Outfit }
 import ../shops { Shop }
-import ./dummy
+import ./dummy { Posture }
+import ./gauge { gauge }
 import ./goods
-import ./inspect { hand_and_rim, pieces_near }
+import ./inspect { hand_and_rim, includes, pieces_near }
 import ./shopfront
 import ./traffic
 
@@ -67,4 +70,22 @@ test "a falling petal doesn't hide a catch" {
     (Shop.bridal, 18343, 140, 18885),
   )
   expect watch_catches(shop, press, hold).has(tick)
+}
+
+test "each body, hand and needle is drawn at its spring's angle, all the way out and back" {
+  shop = each(Shop.thimble, Shop.oompah)
+  var display = shop.open()
+  while not display.is_finished() {
+    display.play(master.pulls_for(shop), last_tick: display.tick + 5)
+    picture = whole(shop, display, Snow(display.mannequins.size))
+    for index, mannequin in display.mannequins {
+      spring = mannequin.spring
+      foot = (F64(mannequin.stand.x), 600.0)
+      angle = spring.wound - spring.spun_back
+      posture = Posture { angle, colorway: index, flare: min(1, F64(angle) / 240) }
+      expect includes(picture, dummy.dummy(Outfit.worn_by(mannequin), posture).at(foot))
+      expect includes(picture, dummy.hand(angle, spring.phase == :spinning_back).at(foot))
+      expect includes(picture, gauge(mannequin).at(foot))
+    }
+  }
 }

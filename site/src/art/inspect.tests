@@ -57,6 +57,11 @@ pub fn pieces_near(glass: Glass, spot: Spot, radius: F64) -> List<Piece> {
   glass.pieces.filter(piece => not is_see_through(piece) and is_near(piece, spot, radius))
 }
 
+// Whether all of `part` is in a picture, just as it is.
+pub fn includes(glass: Glass, part: Glass) -> Bool {
+  not part.pieces.is_empty() and part.pieces.all(piece => glass.pieces.has(piece))
+}
+
 pub fn count_panes(glass: Glass, tint: Tint) -> Int {
   glass.pieces.count(piece => piece.finish == :pane and piece.tint == tint)
 }

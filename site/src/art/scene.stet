@@ -7,7 +7,7 @@ import ./dummy { Posture, on_stage }
 import ./gauge
 import ./glass { Glass }
 import ./goods
-import ./shapes { Spot, cosine, curve, disc, limb, progress, sine, star }
+import ./shapes { Spot, cosine, curve, disc, limb, polar, progress, sine, star }
 import ./tangles
 import ./tints { Tint }
 import ./traffic
@@ -96,10 +96,12 @@ fn reach(display: Display, mannequin: Mannequin) -> Glass {
   if mannequin.spring.phase == :spent { return glass }
   tint = reach_tint(display, mannequin)
   (x, y) = on_stage(mannequin, (0, dummy.hand_place(0).1))
-  (across, down) = (F64(arm_length + hand_radius), F64(hand_dip + hand_radius))
-  ring = List.filled_by(21, step => {
-    degrees = F64(step) * 15 - 60
-    (x + across * cosine(degrees), y + down * sine(degrees))
+  (across, down) = (F64(arm_length), F64(hand_dip))
+  ring = List.filled_by(61, step => {
+    degrees = F64(step) * 5 - 60
+    hand = (x + across * cosine(degrees), y + down * sine(degrees))
+    outward = (across * sine(degrees)).atan2(down * cosine(degrees)).to_degrees()
+    polar(hand, F64(hand_radius), outward)
   })
 
   glass.cord(ring, if tint == tints.ice { 1.5 } else { 5 }, tint)

@@ -1,7 +1,9 @@
 import ../display { Pull }
+import ../mannequin { hand_at, is_touching }
+import ../props { Prop }
 import ../shops { Shop }
-import ./inspect { count_panes, tint_at }
-import ./shapes { polar }
+import ./inspect { count_panes, includes, tint_at }
+import ./shapes { bounds, polar }
 
 // Whether the finished picture has the open hand at one spot, and the prop just beside it.
 fn shows_touch(picture: Glass, prop: Glass, hand: Spot) -> Bool {
@@ -54,4 +56,50 @@ test "caught trousers leave the manager and appear on the mannequin" {
   display.play([Pull { press: 110, release: 310 }])
   expect count_panes(traffic.traffic(display), tints.tweed) == 0
   expect count_panes(dressed(display.mannequins[0], 0, display.tick), tints.tweed) == 3
+}
+
+// How far a spot is from the nearest place that the middle of the hand ever goes.
+fn distance_from_hand(spot: Spot, x: Int) -> F64 {
+  hands = List.filled_by(360, angle => hand_at(x, angle))
+  hands.map(hand => (spot.0 - F64(hand.x)).hypot(spot.1 - F64(hand.y))).min() else panic("no hands")
+}
+
+test "each ring runs along the edge of what its hand can touch" {
+  display = Shop.all[each(0..Shop.all.size)].open()
+  for mannequin in display.mannequins {
+    (ring, x) = (reach(display, mannequin), mannequin.stand.x)
+    expect includes(figures(display), ring)
+    for piece in ring.pieces {
+      // It's open at the top, where it passes behind the body.
+      (low, high) = bounds(piece.outline)
+      expect (low.0, high.0, high.1) == (F64(x - 90), F64(x + 90), 412.0)
+
+      // The rules keep the hand's place in whole units.
+      expect piece.outline.all(spot => (distance_from_hand(spot, x) - 12).abs() < 1)
+    }
+  }
+}
+
+fn could_touch(mannequin: Mannequin, prop: Prop, tick: Int) -> Bool {
+  for angle in 0..360 {
+    if is_touching(mannequin.stand, angle, prop, tick) { return true }
+  }
+
+  false
+}
+
+test "at every tick of every shop, the ring's color says what the hand could touch" {
+  set_time_limit(120s)
+  var display = Shop.all[each(0..Shop.all.size)].open()
+  for _ in 0..1080 {
+    display.step(false)
+    for mannequin in display.mannequins {
+      near = display.props.filter(prop => could_touch(mannequin, prop, display.tick))
+      expect reach(display, mannequin).pieces.last()?.tint == match near.map(prop => prop.kind) {
+        [] => tints.ice
+        [:silk] | [:remnant] => tints.shoot
+        else => tints.ruby.lighter(10)
+      }
+    }
+  }
 }
