@@ -1,16 +1,18 @@
 import json
 import test_tabs { BrowserTab, becomes_true, css, open_blank_tab, wait }
 import ./collection { Collection }
+import ./mannequin { hand_at }
 import ./outfit { Outfit }
 import ./panel { Panel }
+import ./session { Session }
 
 with test_tabs
 
 // Every frame is really painted, so these tests have few of them.
-fn open_game() -> BrowserTab {
+fn open_game(rate: Int = 10) -> BrowserTab {
   tab = open_blank_tab()
   tab.resize(900, 520)
-  tab.set_frame_rate(10)
+  tab.set_frame_rate(rate)
   tab.visit("/")
   tab
 }
@@ -205,6 +207,54 @@ test "the canvas shows the dress going on, the snow going and then a golden pane
   wait_for_panel(tab)
   sky = color_at(tab, 430, 280)
   expect sky.r > 2 * sky.b
+}
+
+// Keeps `twin` in step with the page for some frames, and looks for its open hand on the canvas
+// after each. Returns how many catches those frames showed.
+fn follow_hand(tab: BrowserTab, edit twin: Session, rate: Int, frames: Int) -> Int {
+  var shown = 0
+  for _ in 0..frames {
+    before = twin.display.tick
+    wait(1s / rate)
+    twin.advance(1000 / F64(rate))
+    for mannequin in twin.display.mannequins {
+      if mannequin.spring.phase != :spinning_back { continue }
+      hand = hand_at(mannequin.stand.x, mannequin.spring.angle())
+      color = color_at(tab, F64(hand.x), F64(hand.y))
+      expect color.r > 240 and color.g > 220 and color.b < 150
+      if twin.display.tick > before {
+        shown += mannequin.catches.count(caught => caught.tick == twin.display.tick)
+      }
+    }
+  }
+
+  shown
+}
+
+test "a slow canvas paints the hand at every catch down a row" {
+  set_time_limit(120s)
+  rate = each(4, 10)
+  tab = open_game(rate: rate)
+  tab.click("The Grand Emporium")
+  tab.key_down("space")
+  var twin = Session(:emporium)
+  twin.press()
+  shown = follow_hand(tab, edit twin, rate, 15 * rate)
+  expect twin.display.is_finished() and shown > 3
+  expect shown == twin.display.mannequins.sum(mannequin => mannequin.catches.size)
+}
+
+test "a fast canvas paints every tick of the spin back" {
+  set_time_limit(120s)
+  tab = open_game(rate: 50)
+  tab.click("Castor & Pollux")
+  tab.key_down("space")
+  var twin = Session(:twins)
+  twin.press()
+  expect follow_hand(tab, edit twin, 50, 30) == 0
+  tab.key_up("space")
+  _ = twin.release()
+  expect follow_hand(tab, edit twin, 50, 40) == 1
 }
 
 test "the cathedral shows the newest twelve panels, and the rest when asked" {
