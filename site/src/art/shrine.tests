@@ -1,5 +1,8 @@
 import ../props { Kind }
-import ./inspect { count_panes, words_in }
+import ../shops { Shop }
+import ./glass { Piece }
+import ./inspect { count_panes, pieces_near, words_in }
+import ./shapes { between, bounds }
 
 const perfect = Outfit { wool_rows: 0, patches: 6 }
 
@@ -22,4 +25,47 @@ test "the altar has the title, and a flame for each candle that was earned" {
   expect words_in(glass)
     == ["The Bearing of the Ladder", "A true pull", "Fully in silk", "Nothing else caught"]
   expect count_panes(glass, tints.daffodil) == 2
+}
+
+// A halo counts if at least half of its twelve rays have nothing in front of their tips.
+fn halos_in_view(glass: Glass) -> Int {
+  rays = glass.pieces.filter(piece => piece.tint.hue == tints.halo.hue)
+  rays.chunks(12).list().count(halo => halo.count(ray => is_tip_in_view(ray, glass)) >= 6)
+}
+
+// A ray's first four corners are on the rim.
+fn is_tip_in_view(ray: Piece, glass: Glass) -> Bool {
+  pieces_near(glass, between(ray.outline[0], ray.outline[3], 0.5), 0).last() == ray
+}
+
+// Whether some pane of `glass` is in view that isn't in `plainer`.
+fn shows_more_than(glass: Glass, plainer: Glass) -> Bool {
+  glass.pieces.any(piece => {
+    if piece.finish != :pane or plainer.pieces.has(piece) { return false }
+    (low, high) = bounds(piece.outline)
+    pieces_near(glass, between(low, high, 0.5), 0).last() == piece
+  })
+}
+
+fn hazards(shop: Shop) -> List<Kind> {
+  shop.open().props.map(prop => prop.kind).filter(kind => kind.is_accident())
+}
+
+test "a mannequin that caught everything in its shop shows some of each thing" {
+  all = hazards(Shop.all[each(0..Shop.all.size)])
+  accidents = if each(true, false) { all.reversed() } else { all }
+  for kind in accidents {
+    others = accidents.filter(other => other != kind)
+    expect shows_more_than(saint(wearing(accidents), 0), saint(wearing(others), 0))
+  }
+}
+
+test "each of the fallen has a halo in view, even on a shop's most crowded panel" {
+  shop = Shop.all[each(0..Shop.all.size)]
+  size = shop.open().mannequins.size
+  var outfits = List.filled(size, Outfit { ..perfect, has_head: false })
+  outfits[each(0..size)].accidents = hazards(shop)
+  fallen = 1 + size + hazards(shop).count(kind => kind is not :bunting | :chandelier)
+  seen = halos_in_view(shrine(Panel { shop, outfits, has_dresser_fallen: true }))
+  expect seen == fallen
 }
