@@ -11,11 +11,20 @@ Collection is Json
 pub fn Collection.add(edit self, panel: Panel) {
   claim @panels.has(panel)
   claim every earlier in old @panels { @panels.has(earlier) }
+  claim if (old @panels).has(panel) {
+    @panels == old @panels
+  } else {
+    @panels == old @panels + [panel]
+  }
 
   if not @panels.has(panel) { @panels.push(panel) }
 }
 
 pub fn Collection.most_candles(self, shop: Shop) -> Int {
+  // A shop shows the candles of its own best panel.
+  claim every panel in @panels { panel.shop != shop or panel.candles() <= result }
+  claim result == 0 or any panel in @panels { panel.shop == shop and panel.candles() == result }
+
   @panels.filter(panel => panel.shop == shop).map(panel => panel.candles()).max() else 0
 }
 

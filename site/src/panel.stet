@@ -29,6 +29,15 @@ pub fn Panel.of(shop: Shop, display: Display) -> Panel {
 }
 
 pub fn Panel.has(self, virtue: Virtue) -> Bool {
+  // Any one mannequin can put a candle out, and only by the fault that it stands for.
+  claim result == not any outfit in @outfits {
+    match virtue {
+      :temperance => outfit.wool_rows > 0 or not outfit.has_head
+      :abundance => outfit.patches < 6
+      :mercy => outfit.accidents.size > 0
+    }
+  }
+
   match virtue {
     :temperance => @outfits.all(outfit => outfit.is_well_pulled())
     :abundance => @outfits.all(outfit => outfit.is_dressed())

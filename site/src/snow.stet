@@ -17,6 +17,11 @@ pub fn is_lit(drift: Int, outfits: [Outfit]) -> Bool {
   drift % dress_patches < outfits[drift / dress_patches].patches
 }
 
+pub proof fn each_patch_lights_its_own_drift(outfits: [Outfit], wearer: u32, patch: u8) {
+  require wearer < outfits.size and patch < 6
+  claim is_lit(6 * wearer + patch, outfits) == (patch < outfits[wearer].patches)
+}
+
 pub fn Snow.melt(edit self, outfits: [Outfit]) {
   // Light melts the snow, and nothing else does.
   claim @drifts.size == old @drifts.size
