@@ -1,3 +1,4 @@
+import ./shops { Shop }
 import ./stage
 
 fn stands_at(places: [Int]) -> List<Stand> { places.map(x => Stand { x, wool: 1080, limit: 1400 }) }
@@ -73,5 +74,59 @@ test "however it's played, turns balance and catches touch" (spells: List<u8>, h
         }
       }
     }
+  }
+}
+
+// What the rules leave for one mannequin to catch. Only silk can go to more than one of them.
+fn up_for_grabs(display: Display, index: Int) -> List<Prop> {
+  var found = List<Prop>(), offered = copy display.props
+  if display.mannequins.get(index + 1) is some(next) {
+    offered.push(parked(:thread, next.stand.x - 110))
+  }
+
+  for prop in offered {
+    rivals = if prop.kind is :silk | :remnant {
+      display.mannequins[index..index + 1]
+    } else {
+      display.mannequins[..]
+    }
+
+    if rivals.all(rival => rival.catches.all(caught => caught.prop != prop)) { found.push(prop) }
+  }
+
+  found
+}
+
+fn check_catches(before: Display, after: Display) {
+  for index, mannequin in after.mannequins {
+    loose = up_for_grabs(before, index)
+    is_open = mannequin.spring.phase == :spinning_back
+    new = mannequin.catches[before.mannequins[index].catches.size..]
+    for caught in new {
+      expect is_open and new.size == 1 and loose.has(caught.prop)
+      expect gap_to(caught.prop.area(after.tick), mannequin) < 2.0
+    }
+
+    if is_open and new.is_empty() {
+      expect loose.all(prop => gap_to(prop.area(after.tick), mannequin) > -2.0)
+    }
+  }
+}
+
+test "any play in any shop ends, and an open hand takes just what's there to touch" (
+  shop: Shop,
+  wait: u16,
+  spells: List<u8>,
+) {
+  var display = shop.open(), buttons = List.filled(wait % 1080, false)
+  for spell, ticks in spells { buttons.append(List.filled(ticks, spell % 2 == 0)) }
+  while not display.is_finished() {
+    expect display.tick < buttons.size + 1500
+    before = copy display
+    display.step(buttons.get(display.tick) else true)
+    check_catches(before, display)
+
+    // With two hands open, one's flash could hide the other's catch.
+    expect display.mannequins.count(mannequin => mannequin.spring.phase == :spinning_back) <= 1
   }
 }
