@@ -33,3 +33,15 @@ test "the sweater and the dress go round with the body" {
   silken = dummy(Outfit { wool_rows: 0, patches: 6 }, Posture { angle })
   expect tint_at(silken, (0, -65)) == tints.rose.lighter(if is_odd { 9 } else { 0 })
 }
+
+test "a head that's lost isn't on the neck as well" {
+  has_head = each(true, false)
+  glass = dummy(Outfit { wool_rows: 0, patches: 0, has_head }, Posture {})
+  expect (tint_at(glass, (16, head_place.1)) is not none) == has_head
+}
+
+test "the last two rows of wool are the sleeves" {
+  rows = each(1..=8)
+  expect (tint_at(still(rows, 0), (4, -212)) is some(tint) and tint.hue == tints.wool.hue)
+    == (rows > 2)
+}

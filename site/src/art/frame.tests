@@ -1,3 +1,4 @@
+import ../display { Pull }
 import ../mannequin { Catch, Mannequin, hand_at }
 import ../master
 import ../outfit { Outfit }
@@ -5,8 +6,10 @@ import ../shops { Shop }
 import ./dummy { Posture }
 import ./gauge { gauge }
 import ./goods
-import ./inspect { hand_and_rim, includes, pieces_near }
+import ./inspect { hand_and_rim, includes, pieces_near, tint_at }
 import ./shopfront
+import ./tangles
+import ./tints
 import ./traffic
 
 fn whole(shop: Shop, display: Display, snow: Snow) -> Glass {
@@ -77,7 +80,7 @@ test "each body, hand and needle is drawn at its spring's angle, all the way out
   var display = shop.open()
   while not display.is_finished() {
     display.play(master.pulls_for(shop), last_tick: display.tick + 5)
-    picture = whole(shop, display, Snow(display.mannequins.size))
+    picture = wintry(shop, display)
     for index, mannequin in display.mannequins {
       spring = mannequin.spring
       foot = (F64(mannequin.stand.x), 600.0)
@@ -88,4 +91,52 @@ test "each body, hand and needle is drawn at its spring's angle, all the way out
       expect includes(picture, gauge(mannequin).at(foot))
     }
   }
+}
+
+fn wintry(shop: Shop, display: Display) -> Glass {
+  whole(shop, display, Snow(display.mannequins.size))
+}
+
+test "whatever can be caught is in the frame beforehand, where the rules have it" {
+  (shop, tick) = (Shop.all[each(0..Shop.all.size)], each(130, 400))
+  var display = shop.open()
+  display.play([], last_tick: tick)
+  picture = wintry(shop, display)
+  threads = display.mannequins[1..].map(mannequin => mannequin.stand.loose_thread())
+  for prop in display.props + threads {
+    expect includes(picture, traffic.on_route(goods.picture(prop.kind, tick), prop, tick))
+  }
+}
+
+test "the wall hides the partner in the wings, and not in the window" {
+  var display = Shop.thimble.open()
+  partner = display.props[1]
+  for (tick, is_seen) in [(0, false), (60, true)] {
+    display.play([], last_tick: tick)
+    chest = traffic.place_of(partner, tick)
+    expect (tint_at(wintry(:thimble, display), chest)?.hue == tints.emerald.hue) == is_seen
+  }
+}
+
+test "at the end, every accident hangs on its mannequin and every lost head is next door" {
+  shop = Shop.all[each(0..Shop.all.size)]
+  var worn = Set<Text>()
+  for press in 0..1080 by 60 {
+    var display = shop.open()
+    display.play([Pull { press, release: 6000 }])
+
+    // The china takes a while to settle.
+    for _ in 0..100 { display.step(false) }
+    picture = wintry(shop, display)
+    for index, mannequin in display.mannequins {
+      expect tint_at(picture, (1219, 578 - 50 * F64(index))) == tints.plaster.lighter(6)
+      for kind in Outfit.worn_by(mannequin).accidents {
+        tangle = tangles.reeled_in(kind, (0, 0), 1, 0, display.tick)
+        expect includes(picture, tangle.at((F64(mannequin.stand.x), 600)))
+        worn.add(kind.name)
+      }
+    }
+  }
+
+  expect worn.size == shop.open().props.count(prop => prop.kind.is_accident())
 }

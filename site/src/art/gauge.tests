@@ -18,3 +18,10 @@ test "the needle stands straight up as the wool runs out, and goes home with the
   while mannequin.spring.is_moving() { _ = mannequin.spin_back() }
   expect tint_at(gauge(mannequin), home) == knob
 }
+
+test "the needle reaches the red just as the head is about to go" {
+  var mannequin = Mannequin(Stand { x: 0, wool: 1080, limit: 1400 })
+  (degrees, pointing) = each((540, 225.0), (1240, 300.0), (1400, 330.0))
+  mannequin.wind(degrees)
+  expect tint_at(gauge(mannequin), polar((0, -282), 57, pointing)) == tints.gold.lighter(14)
+}

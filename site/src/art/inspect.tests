@@ -39,7 +39,10 @@ fn is_near(piece: Piece, spot: Spot, radius: F64) -> Bool {
   }
 
   for edge in 0..edges {
-    if distance_to_edge(spot, outline[edge], outline[(edge + 1) % outline.size]) <= radius + margin { return true }
+    if distance_to_edge(spot, outline[edge], outline[(edge + 1) % outline.size])
+        <= radius + margin {
+      return true
+    }
   }
 
   piece.finish is not :line(_) and encloses(outline, spot)

@@ -103,3 +103,12 @@ test "at every tick of every shop, the ring's color says what the hand could tou
     }
   }
 }
+
+test "the ring doesn't warn of a partner who has already been caught" {
+  var spared = Shop.bridal.open(), caught = Shop.bridal.open()
+  spared.play([], last_tick: 830)
+  caught.play([Pull { press: 0, release: 120 }], last_tick: 830)
+  expect caught.outfits()[0].accidents.has(:partner)
+  expect spared.within_reach(spared.mannequins[1].stand).has(:partner)
+  expect not caught.within_reach(caught.mannequins[1].stand).has(:partner)
+}

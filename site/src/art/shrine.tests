@@ -1,7 +1,7 @@
 import ../props { Kind }
 import ../shops { Shop }
 import ./glass { Piece }
-import ./inspect { count_panes, pieces_near, words_in }
+import ./inspect { count_panes, includes, pieces_near, tint_at, words_in }
 import ./shapes { between, bounds }
 
 const perfect = Outfit { wool_rows: 0, patches: 6 }
@@ -68,4 +68,18 @@ test "each of the fallen has a halo in view, even on a shop's most crowded panel
   fallen = 1 + size + hazards(shop).count(kind => kind is not :bunting | :chandelier)
   seen = halos_in_view(shrine(Panel { shop, outfits, has_dresser_fallen: true }))
   expect seen == fallen
+}
+
+test "each mannequin on a panel wears its own outfit" {
+  outfits = [
+    Outfit { wool_rows: 2, patches: 6 },
+    Outfit { wool_rows: 5, patches: 1 },
+    Outfit { wool_rows: 0, patches: 3, has_head: false },
+  ]
+  glass = tableau(Panel { shop: :oompah, outfits })
+  for index, x in [-182.0, 0.0, 182.0] {
+    expect includes(glass, dummy.dummy(outfits[index], Posture { colorway: index }).at((x, 0)))
+    has_second_patch = tint_at(glass, (x + 40, -92))?.hue == tints.spring(2 * index + 1).hue
+    expect has_second_patch == (outfits[index].patches > 1)
+  }
 }

@@ -1,5 +1,6 @@
+import ../master
 import ../shops { Shop }
-import ./inspect { tint_at }
+import ./inspect { includes, tint_at }
 
 test "each passing prop is drawn where the rules have it" {
   var display = Shop.all[each(0..Shop.all.size)].open()
@@ -13,4 +14,11 @@ test "each passing prop is drawn where the rules have it" {
       }
     }
   }
+}
+
+test "silk that one mannequin has caught is still there to be seen by the next" {
+  var display = Shop.bridal.open()
+  display.play(master.pulls_for(:bridal), last_tick: 900)
+  expect display.outfits().map(outfit => outfit.patches) == [6, 0]
+  expect includes(traffic(display), on_route(goods.picture(:remnant, 900), display.props[0], 900))
 }
