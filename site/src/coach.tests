@@ -15,3 +15,10 @@ test "doing as the coach says dresses the window, even half a second late" {
   _ = session.release()
   obey(edit session, "Perfectly dressed, and all the snow has melted.", 0)
 }
+
+test "the coach warns of the head as soon as the pull has gone too far" {
+  var session = Session(:thimble)
+  session.press()
+  obey(edit session, "Too far! Mind the head!", 0)
+  expect 1520 < session.display.mannequins[0].spring.wound <= 1525
+}

@@ -49,3 +49,8 @@ test "a snapped thread is remembered after the dresser has got up again" {
   expect panel.has_dresser_fallen
   expect panel.account().starts_with("The thread snapped. Too much pull: 1 head went next door.")
 }
+
+test "more wool than the sleeves is still winter, and no silk at all is an expulsion" {
+  expect verdict([perfect, Outfit { ..perfect, wool_rows: 3 }]).1 == "The Persistence of Winter"
+  expect verdict([perfect, Outfit { ..perfect, patches: 0 }]).1 == "The Expulsion from Knitwear"
+}

@@ -81,3 +81,26 @@ test "Show me dresses every window perfectly on any screen, and then hands it ba
   expect last.snow.thaw() == 1
   expect (session.shop, session.display.dresser) == (shop, :ready)
 }
+
+test "the snow goes from in front of the mannequin that's dressed, and stays for the other" {
+  var session = Session.demonstration(:bridal)
+  run(edit session, 10)
+  expect session.snow.drifts == [0, 0, 0, 0, 0, 0, 50, 50, 50, 50, 50, 50]
+}
+
+test "the picture holds for a twentieth of a second on a catch, and a quarter on an accident" {
+  var session = Session(:emporium), holds = Set<(Bool, Int)>()
+  session.press()
+  while not session.display.is_finished() {
+    (tick, fresh) = (session.display.tick, session.display.fresh_catches())
+    var frames = 0
+    while session.display.tick == tick {
+      session.advance(1000.0 / 60)
+      frames += 1
+    }
+
+    for caught in fresh { holds.add((caught.prop.kind.is_accident(), frames - 1)) }
+  }
+
+  expect holds == Set.of([(false, 3), (true, 16)])
+}
