@@ -190,9 +190,9 @@ test "a touch that the browser cancels lets go of the thread" {
 }
 
 // The color at a spot that's given in the stage's units.
-fn color_at(tab: BrowserTab, x: F64, y: F64) -> test_tabs.TestColor {
-  scale = tab.bounding_box(css("canvas")).width / 1280
-  tab.color_at(css("canvas"), x * scale, y * scale)
+fn color_at(tab: BrowserTab, x: F64, y: F64, canvas: Str = "canvas") -> test_tabs.TestColor {
+  scale = tab.bounding_box(css(canvas)).width / 1280
+  tab.color_at(css(canvas), x * scale, y * scale)
 }
 
 test "the canvas shows the dress going on, the snow going and then a golden panel" {
@@ -274,4 +274,50 @@ test "the cathedral shows the newest twelve panels, and the rest when asked" {
   expect captions[0] == "The Jubilee Stores. The silk melted 83% of the snow."
   expect captions[12] == "Rung & Rung. Too little pull: there's wool left. No silk went on."
   expect not tab.is_visible("Show older panels")
+}
+
+test "the canvas shows the ring's color, the wall and each shop's own glass" {
+  tab = open_game()
+  wait(3600ms)
+  warning = color_at(tab, 551, 390)
+  expect warning.r > 200 and warning.r > warning.g + 60
+  (sky, pane) = (color_at(tab, 900, 440), color_at(tab, 1190, 375))
+  expect sky.b > sky.g + 40 and pane.r > pane.b + 20
+  tab.click("Oompah & Sons")
+  wait(200ms)
+  teal = color_at(tab, 900, 440)
+  expect teal.g > teal.r + 40 and teal.b < teal.g + 40
+}
+
+test "a second try gets a panel of its own, on the canvas and in the cathedral" {
+  set_time_limit(120s)
+  tab = open_game(rate: 4)
+  pull(tab, 2500ms, 2500ms)
+  wait_for_panel(tab)
+  pull(tab, 0s, 1s)
+  pull(tab, 3500ms, 5s)
+  wait_for_panel(tab)
+  expect caption(tab)
+    == "The thread snapped. Too much pull: 1 head went next door. No silk went on."
+  crimson = color_at(tab, 430, 280)
+  expect crimson.r > crimson.b > crimson.g
+  tab.click("Cathedral")
+  newer = color_at(tab, 430, 280, canvas: "figure:first-child canvas")
+  older = color_at(tab, 430, 280, canvas: "figure:last-child canvas")
+  expect newer.r > newer.b > newer.g
+  expect older.r > older.g > older.b + 60
+}
+
+test "two tabs that finish at the same moment both keep their panels" {
+  set_time_limit(120s)
+  tabs = [open_game(rate: 4), open_game(rate: 4)]
+  tabs[1].click("Rung & Rung")
+  for tab in tabs { tab.key_down("space") }
+  wait(500ms)
+  for tab in tabs { tab.key_up("space") }
+  wait(2s)
+  for tab in tabs {
+    tab.click("Cathedral")
+    expect tab.is_visible("2 panels. 0 of 8 shops perfectly dressed.")
+  }
 }
