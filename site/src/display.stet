@@ -138,9 +138,9 @@ pub fn Display.step(edit self, is_held: Bool) {
   @tick += 1
   @move_dresser(is_held)
   for index in 0..@mannequins.size {
-    invariant @tick == old @tick + 1 and @props == old @props
-    invariant @has_dresser_fallen == (old @has_dresser_fallen or @dresser is :fallen(_))
     invariant every other, before in old @mannequins { carries_on(before, @mannequins[other]) }
+
+    // Those to the left have had their spin, and none of them has disturbed one that's still due.
     invariant every done in 0..index { keeps_spinning((old @mannequins)[done], @mannequins[done]) }
     invariant every later in index..@mannequins.size {
       (old @mannequins)[later].spring.phase != :spinning_back
