@@ -1,3 +1,8 @@
+import ./art/frame { layers }
+import ./coach
+import ./noises
+import ./score
+
 test "a second is sixty ticks on any screen" {
   rate = each(5, 30, 60, 144)
   var session = Session(:thimble)
@@ -103,4 +108,30 @@ test "the picture holds for a twentieth of a second on a catch, and a quarter on
   }
 
   expect holds == Set.of([(false, 3), (true, 16)])
+}
+
+type Spells = List<u8> where 4 <= it.size <= 10
+
+test "any session has a picture, a caption and a sound for each noise" (
+  shop: Shop,
+  spells: Spells,
+) {
+  set_time_limit(120s)
+  var session = Session(shop)
+  for spell, length in spells {
+    if spell % 2 == 1 { session.press() } else { _ = session.release() }
+    for _ in 0..length % 32 {
+      before = copy session
+      session.advance(200)
+      expect noises.between(before, session).all(noise => not score.tones(noise).is_empty())
+    }
+
+    expect not coach.caption(session).is_blank()
+    for layer in layers(session.display, session.snow) {
+      :moving(glass) = layer else continue
+      expect glass.pieces.all(
+        piece => piece.outline.size > 1 and piece.outline.all(((x, y)) => (x + y).is_finite())
+      )
+    }
+  }
 }
