@@ -32,7 +32,12 @@ pub fn Spring.angle(self) -> Int {
 
 pub fn Spring.is_moving(self) -> Bool { @phase is :winding | :spinning_back }
 
-pub fn Spring.is_released(self) -> Bool { @phase is :spinning_back | :spent }
+pub fn Spring.is_released(self) -> Bool {
+  // The claims about a spring that has been let go would say nothing if this were never true.
+  claim result == (@phase != :untouched and @phase != :winding)
+
+  @phase is :spinning_back | :spent
+}
 
 // A spring is wound only once, so this does nothing after it has been let go.
 pub fn Spring.wind(edit self, degrees: Int) {
