@@ -21,21 +21,33 @@ It's written in Stet, whose pages are experimental, and has been tried only in C
 
 ## The rules it keeps
 
-The proofs are about calls that return. That nothing panics is only tested.
+The proofs are about calls that return. That nothing panics is only tested. No proof covers a picture or the browser: most picture tests read the list of panes that the screen paints, and a few read the canvas itself.
 
 **A mannequin spins back exactly as far as it was wound.**
-- Proved: a spring never spins back further than it was wound, gains ground each time it's stepped, and stops only when the two are equal. No window is finished until every spring has.
-- Tested: the turns each way balance under random play, including down a row, and a pull that's never let go still ends.
+- Proved: a spring never spins back further than it was wound, and stops only when the two are equal. Once it's let go it's wound no further, and spins back by 1 to 28 degrees on every tick until it's home. No tick forgets a turn, and no window is finished until every spring is home.
+- Tested: that letting go of the button releases the spring, that a snag hands on the turns that are left, and that a pull that's never let go still ends. Also that the body, the hand and the needle are drawn at the spring's angle, out and back.
 
 **It catches only what it visibly touches.**
-- Proved: whatever is caught on a tick has a point in common with the hand on that tick. There the hand is a disc, and a prop is a rectangle. A mannequin's outfit has no silk or prop that it didn't catch.
-- Tested: that this can be seen. Each prop's picture covers its rectangle, the picture of a catch shows the hand on the prop with no other prop or person over them, and every catch gets a frame however slow the screen is.
+- Proved: whatever is caught on a tick has a point in common with the hand on that tick. There the hand is a disc, and a prop is a rectangle. However long a frame takes, the session stops at the tick of a catch.
+- Tested, of the rules: how large the hand and the props are and where they are at each tick, that what's caught is one of the shop's props or a neighbor's thread, and that an open hand on something loose always makes a catch.
+- Tested, of the picture: each prop's glass covers its rectangle, and the ring runs along the edge of the hand's reach, in the right color. At a catch, nothing but faint light is painted over the hand and what it touches. That reads the whole frame, with the facade, the street and the flying heads, over a sample of plays in every shop.
+- Tested, of the canvas: the open hand is where the rules have it on every frame, and so at every catch, in plays at 4, 10 and 50 frames a second.
 
 **Every window can be dressed perfectly with the one button.**
-- Proved: site/src/master.stet has the presses for each shop, and the compiler plays them all to a perfect finish.
-- Tested: what counts as perfect. Also that those presses work 150 ms early or late, that the chance comes round again, and that the first and last shops can be won through the page itself.
+- Proved: perfect means that every mannequin has its head, no wool, all six patches and no accident. site/src/master.stet has the presses for each shop, and the compiler plays them to a perfect panel in three ways: tick by tick, through a session's button at 60 frames a second, and as "Show me" at that rate.
+- Tested: that those presses work 150 ms early or late, that the chance comes round again, that "Show me" works at other frame rates, and that the first and last shops can be won through the page itself.
 
-It's also proved that too little pull always leaves wool, that too much always costs the head, that a drift of snow melts just when its patch of silk is being worn, and that adding a panel to the collection never removes another. Saving, titles, captions, halos, the drawing and the controls are only tested. Tests check when each noise is due, but nobody has listened to them.
+**Every finished window becomes a panel, accidents included, with halos for the fallen.**
+- Proved: too little pull always leaves wool, and too much always costs the head once it's let go. An outfit has every accident that its mannequin caught, and no silk or prop that it didn't. No tick forgets a catch or the dresser's fall, and the panel has every outfit and that fall. Each candle is earned just when no mannequin has its fault.
+- Proved: adding a panel to the collection keeps it and all the others, and a shop's candles are those of its best panel.
+- Tested: when the thread snaps, the count of candles, the titles and captions, and that each outfit, accident and halo is drawn on the panel. Also that the page saves the panel, even from two tabs at once.
+- Checked at run time: a save is read only if every panel has an outfit, with its wool and patches in range. Otherwise the cathedral starts empty.
+
+**Each patch of spring color throws light that melts the snow.**
+- Proved: given the outfits, a drift melts just when its own patch of silk is being worn.
+- Tested: that the session gives it the window's outfits, and that the beams and drifts are drawn to match.
+
+The controls and the coach are only tested. Tests check when each noise is due, but nobody has listened to them.
 
 ## The code
 
@@ -45,7 +57,7 @@ It's all in site/src.
 |-|-|
 | The rules, in whole numbers and fixed ticks | stage, spring, props, mannequin, outfit, display, shops, master, snow, panel, collection |
 | Real time, words and noises, as plain values | session, coach, noises, score |
-| The pictures, as lists of panes | art/ |
+| The pictures, as lists of panes | art/, where frame puts a window's layers in order |
 | The browser | app, top_bar, cathedral, game, screen, painter, speaker |
 
 It uses Stet's look, icons, dialog, tooltips and shortcuts. The one button doesn't go through shortcuts, which reports a press but not its release.
