@@ -5,6 +5,7 @@ import ./mannequin { hand_at }
 import ./outfit { Outfit }
 import ./panel { Panel }
 import ./session { Session }
+import ./shops { Shop }
 
 with test_tabs
 
@@ -320,4 +321,32 @@ test "two tabs that finish at the same moment both keep their panels" {
     tab.click("Cathedral")
     expect tab.is_visible("2 panels. 0 of 8 shops perfectly dressed.")
   }
+}
+
+fn botch(tab: BrowserTab, shop: Shop) {
+  tab.click(shop.sign)
+  pull(tab, 0s, 750ms)
+  wait(2s)
+}
+
+// The shop of each panel in the cathedral, with the newest first.
+fn signs_in_cathedral(tab: BrowserTab) -> List<Text> {
+  tab.click("Cathedral")
+  signs = tab.texts(css("figcaption strong")).map(words => words.replace(".", ""))
+  tab.press("escape")
+  signs
+}
+
+// A browser that's killed can lose its last minute of local storage, which here is all of it.
+fn crash(tab: BrowserTab) {
+  for key in tab.stored_keys(:local) { tab.store(:local, key, none, is_heard: false) }
+  tab.reload()
+}
+
+test "a panel outlasts a crash of the browser" {
+  tab = open_game(rate: 4)
+  botch(tab, :rung)
+  expect signs_in_cathedral(tab) == ["Rung & Rung"]
+  crash(tab)
+  expect signs_in_cathedral(tab) == ["Rung & Rung"]
 }
