@@ -350,3 +350,30 @@ test "a panel outlasts a crash of the browser" {
   crash(tab)
   expect signs_in_cathedral(tab) == ["Rung & Rung"]
 }
+
+type Mishap = reload | crash | stale_tab | full_disk
+
+test "whatever befalls the browser at each save, it keeps every panel, in order" {
+  set_time_limit(120s)
+  mishap = Mishap.all[each(0..Mishap.all.size)]
+  tab = open_game(rate: 4)
+  var signs = List<Text>()
+  for shop in [Shop.rung, :thimble, :pomfret] {
+    stale = tab.stored_keys(:local).map(key => (key, tab.stored(:local, key)))
+    tab.set_storage_full(mishap == :full_disk and shop == :thimble)
+    botch(tab, shop)
+    signs.insert(0, shop.sign)
+    match mishap {
+      :reload => tab.reload()
+      :crash => crash(tab)
+      // Local storage has no lock, so another tab can write back what it read a moment ago.
+      :stale_tab => for (key, text) in stale { tab.store(:local, key, text) }
+      :full_disk => {}
+    }
+
+    expect signs_in_cathedral(tab) == signs
+  }
+
+  tab.reload()
+  expect signs_in_cathedral(tab) == signs
+}
