@@ -40,7 +40,7 @@ The proofs are about calls that return. That nothing panics is only tested. No p
 **Every finished window becomes a panel, accidents included, with halos for the fallen.**
 - Proved: too little pull always leaves wool, and too much always costs the head once it's let go. An outfit has every accident that its mannequin caught, and no silk or prop that it didn't. No tick forgets a catch or the dresser's fall, and the panel has every outfit and that fall. Each candle is earned just when no mannequin has its fault.
 - Proved: adding a panel to the collection keeps it and all the others, and a shop's candles are those of its best panel.
-- Tested: when the thread snaps, the count of candles, the titles and captions, and that each outfit, accident and halo is drawn on the panel. Also that the page saves the panel, even from two tabs at once.
+- Tested: when the thread snaps, the count of candles, the titles and captions, and that each outfit, accident and halo is drawn on the panel. Also that the page saves the panel, even from two tabs at once, and keeps it through a reload, a spell of full storage, and the loss of local storage that a crash can cause.
 - Checked at run time: a save is read only if every panel has an outfit, with its wool and patches in range. Otherwise the cathedral starts empty.
 
 **Each patch of spring color throws light that melts the snow.**
@@ -58,6 +58,6 @@ It's all in site/src.
 | The rules, in whole numbers and fixed ticks | stage, spring, props, mannequin, outfit, display, shops, master, snow, panel, collection |
 | Real time, words and noises, as plain values | session, coach, noises, score |
 | The pictures, as lists of panes | art/, where frame puts a window's layers in order |
-| The browser | app, top_bar, cathedral, game, screen, painter, speaker |
+| The browser | app, top_bar, cathedral, game, saves, screen, painter, speaker |
 
 It uses Stet's look, icons, dialog, tooltips and shortcuts. The one button doesn't go through shortcuts, which reports a press but not its release.

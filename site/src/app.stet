@@ -4,6 +4,7 @@ import widgets/shortcuts
 import ./cathedral { Cathedral }
 import ./coach
 import ./game
+import ./saves
 import ./screen { Screen }
 import ./top_bar { TopBar }
 
@@ -77,7 +78,7 @@ view Page() {
       </footer>
     </div>
     if game.is_in_cathedral {
-      <Cathedral collection={game.collection} on.close={game.leave_cathedral()}/>
+      <Cathedral collection={saves.collection} on.close={game.leave_cathedral()}/>
     }
   </main>
 }

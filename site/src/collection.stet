@@ -20,6 +20,16 @@ pub fn Collection.add(edit self, panel: Panel) {
   if not @panels.has(panel) { @panels.push(panel) }
 }
 
+pub fn Collection.followed_by(self, later: [Panel]) -> Collection {
+  claim every panel: Panel {
+    result.panels.has(panel) == (@panels.has(panel) or later.has(panel))
+  }
+
+  var whole = self
+  for panel in later { whole.add(panel) }
+  whole
+}
+
 pub fn Collection.most_candles(self, shop: Shop) -> Int {
   // A shop shows the candles of its own best panel.
   claim every panel in @panels { panel.shop != shop or panel.candles() <= result }

@@ -1,7 +1,6 @@
-// The page's state: the window that's being dressed, the button, and the panels that are saved.
-import storage
-import ./collection { Collection }
+// The page's state: the window that's being dressed, and the button.
 import ./noises
+import ./saves
 import ./session { Session }
 import ./shops { Shop }
 import ./speaker
@@ -11,9 +10,6 @@ pub type Holder = key(Text) | pointer(Int)
 pub var session = Session(:thimble)
 
 pub var is_in_cathedral = false
-
-live saved = storage.slot("cathedral", Collection {})
-pub live collection = @saved.value
 
 // The button stays down until the last key or finger has left it.
 var holders = Set<Holder>()
@@ -79,7 +75,6 @@ pub fn advance(elapsed_ms: F64) {
   if @session.display.is_finished()
       and not before.display.is_finished()
       and not @session.is_demonstration {
-    panel = @session.panel()
-    @saved.change(it => it.add(panel))
+    saves.keep(@session.panel())
   }
 }

@@ -2,6 +2,7 @@
 import icons { Icon }
 import widgets/tooltips
 import ./game
+import ./saves
 import ./shops { Shop }
 import ./speaker
 
@@ -17,7 +18,7 @@ pub view TopBar() {
 view Street() {
   <nav aria-label="Shops">
     for shop in Shop.all {
-      candles = game.collection.most_candles(shop)
+      candles = saves.collection.most_candles(shop)
       <button
         class="shop plain"
         aria-label={shop.sign}
