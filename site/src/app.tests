@@ -377,3 +377,15 @@ test "whatever befalls the browser at each save, it keeps every panel, in order"
   tab.reload()
   expect signs_in_cathedral(tab) == signs
 }
+
+fn saved_triumph(shop: Str) -> Text {
+  json.fill(`{"shop":?,"outfits":[{"wool_rows":0,"patches":6}]}`, shop)
+}
+
+fn old_save_of(panels: [Text]) -> Text { json.object().raw_list("panels", panels).finish() }
+
+test "a panel from an unknown shop doesn't empty the cathedral" {
+  tab = open_game()
+  tab.store(:local, "cathedral", old_save_of([saved_triumph("rung"), saved_triumph("hatter")]))
+  expect signs_in_cathedral(tab) == ["Rung & Rung"]
+}
