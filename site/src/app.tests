@@ -389,3 +389,34 @@ test "a panel from an unknown shop doesn't empty the cathedral" {
   tab.store(:local, "cathedral", old_save_of([saved_triumph("rung"), saved_triumph("hatter")]))
   expect signs_in_cathedral(tab) == ["Rung & Rung"]
 }
+
+test "a damaged panel hides no other, wherever it's saved, and is left as it was" {
+  set_time_limit(120s)
+  sound = saved_triumph("twins")
+  damaged = [
+    "null",
+    "[7]",
+    `{"shop":"twins","outfits":[]}`,
+    sound.replace("twins", "hatter"),
+    sound.replace("6", "7"),
+    sound.replace("6", `"six"`),
+    sound.replace("6", `6,"patches":5`),
+    sound.replace("6", `6,"accidents":["piano"]`),
+    sound.replace("wool_rows", "rows"),
+  ]
+  tab = open_game(rate: 4)
+  position = each(0..3)
+  for bad in damaged {
+    var older: List<Text> = [saved_triumph("rung"), saved_triumph("jubilee")]
+    var newer: List<Text> = [saved_triumph("pomfret"), saved_triumph("thimble")]
+    older.insert(position, bad)
+    newer.insert(position, bad)
+    tab.store(:local, "cathedral", old_save_of(older))
+    for index, text in reverse newer { tab.store_file("panels/{index}", text.bytes) }
+    tab.reload()
+    expect signs_in_cathedral(tab)
+      == ["Thimble & Daughters", "Pomfret's Outfitters", "The Jubilee Stores", "Rung & Rung"]
+    expect tab.stored(:local, "cathedral") == old_save_of(older)
+    expect tab.stored_file("panels/{position}")?.text() == bad
+  }
+}
