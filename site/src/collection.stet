@@ -6,7 +6,7 @@ import ./shops { Shop }
 // The oldest is first. A window that turns out just as an earlier one did shares its panel.
 pub data Collection { panels: List<Panel> = [] }
 
-Collection is Json
+Collection is Json { is_saved = true }
 
 pub fn Collection.add(edit self, panel: Panel) {
   claim @panels.has(panel)

@@ -1,4 +1,5 @@
 // Keeps the cathedral's panels in the browser.
+import json { Json }
 import storage
 import uuid
 import ./collection { Collection }
@@ -9,7 +10,7 @@ import ./panel { Panel }
 live finished = storage.records<Panel>("panels")
 
 // Earlier versions of the page kept their panels here. It's only read.
-live old_save = storage.slot("cathedral", Collection {})
+live old_save = storage.slot("cathedral", Collection {}, from_text: readable_panels)
 
 pub live collection = @old_save.value.followed_by(oldest_first(@finished.all))
 
@@ -19,4 +20,13 @@ pub fn keep(panel: Panel) {
 
 fn oldest_first(panels: Map<Text, Panel>) -> List<Panel> {
   panels.keys().sorted().filter_map(key => panels.get(key))
+}
+
+data Unread is Json { panels: List<json.RawJson> }
+
+// A damaged save is read a panel at a time, so that one bad panel doesn't take the rest with it.
+fn readable_panels(text: Str) -> Collection? {
+  if json.try_decode<Collection>(text) is some(whole) { return whole }
+  unread = try json.try_decode<Unread>(text)
+  Collection { panels: unread.panels.filter_map(panel => json.try_decode<Panel>(panel.text())) }
 }
