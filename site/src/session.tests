@@ -135,3 +135,25 @@ test "any session has a picture, a caption and a sound for each noise" (
     }
   }
 }
+
+// Plays as a browser does, which reports each press and release before the frame that follows it.
+// The button goes down and up by turns at `flips`, in milliseconds from the start.
+fn played_in_frames(shop: Shop, flips: [F64], gaps: [F64]) -> Session {
+  var session = Session(shop), last_frame = 0.0
+  for gap in gaps {
+    for index, at in flips {
+      if not (last_frame <= at < last_frame + gap) { continue }
+      if index % 2 == 0 { session.press() } else { _ = session.release() }
+    }
+
+    session.advance(gap)
+    last_frame += gap
+  }
+
+  session
+}
+
+test "a quick tap at the end of a stall only takes up the slack" {
+  session = played_in_frames(:thimble, [350, 450], [400, 17, 17, 17, 17])
+  expect session.display.mannequins[0].spring.wound == 0
+}
