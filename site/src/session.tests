@@ -147,6 +147,7 @@ fn played_in_frames(shop: Shop, flips: [F64], gaps: [F64]) -> Session {
     }
 
     session.advance(gap)
+    if session.display.is_finished() { break }
     last_frame += gap
   }
 
@@ -156,4 +157,24 @@ fn played_in_frames(shop: Shop, flips: [F64], gaps: [F64]) -> Session {
 test "a quick tap at the end of a stall only takes up the slack" {
   session = played_in_frames(:thimble, [350, 450], [400, 17, 17, 17, 17])
   expect session.display.mannequins[0].spring.wound == 0
+}
+
+type Gap = Int where 4 <= it <= 250
+
+test "a mannequin is spun by when the button was held, wherever the frames fall" (
+  shop: Shop,
+  spells: Spells,
+  gaps: List<Gap>,
+  usual_gap: Gap,
+) {
+  var model = shop.open(), flips = List<F64>()
+  for spell, ticks in spells {
+    for _ in 0..ticks { model.step(spell % 2 == 1) }
+    flips.push(F64(model.tick) * 1000 / 60)
+  }
+
+  for _ in 0..600 { model.step(spells.size % 2 == 1) }
+  frames = gaps + List.filled(60_000 / usual_gap, usual_gap)
+  session = played_in_frames(shop, flips, frames.map(gap => F64(gap)))
+  expect session.display.mannequins[0] == model.mannequins[0]
 }
