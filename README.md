@@ -25,7 +25,7 @@ The proofs are about calls that return. That nothing panics is only tested. No p
 
 **A mannequin spins back exactly as far as it was wound.**
 - Proved: a spring never spins back further than it was wound, and stops only when the two are equal. Once it's let go it's wound no further, and spins back by 1 to 28 degrees on every tick until it's home. No tick forgets a turn, and no window is finished until every spring is home.
-- Tested: that letting go of the button releases the spring, that a snag hands on the turns that are left, and that a pull that's never let go still ends. Also that the body, the hand and the needle are drawn at the spring's angle, out and back.
+- Tested: that a pull is as long as the button was held, at 4 frames a second or more, that letting go releases the spring, that a snag hands on the turns that are left, and that a pull that's never let go still ends. Also that the body, the hand and the needle are drawn at the spring's angle, out and back.
 
 **It catches only what it visibly touches.**
 - Proved: whatever is caught on a tick has a point in common with the hand on that tick. There the hand is a disc, and a prop is a rectangle. However long a frame takes, the session stops at the tick of a catch.
@@ -56,7 +56,7 @@ It's all in site/src.
 | Part | Files |
 |-|-|
 | The rules, in whole numbers and fixed ticks | stage, spring, props, mannequin, outfit, display, shops, master, snow, panel, collection |
-| Real time, words and noises, as plain values | session, coach, noises, score |
+| Real time, words and noises, as plain values | session, button, coach, noises, score |
 | The pictures, as lists of panes | art/, where frame puts a window's layers in order |
 | The browser | app, top_bar, cathedral, game, saves, screen, painter, speaker |
 

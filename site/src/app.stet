@@ -16,13 +16,11 @@ var listener = shortcuts.Listener()
 
 fn animate(canvas: HTMLCanvasElement) {
   var opened: Screen? = none
-  var last_frame = await Window.next_frame()
+  game.start_clock(await Window.next_frame())
   loop {
     screen.refit(edit opened, canvas, game.session.shop)
     if edit opened is some(ready) { ready.draw(game.session) }
-    now = await Window.next_frame()
-    game.advance(now - last_frame)
-    last_frame = now
+    game.advance_to(await Window.next_frame())
   }
 }
 
@@ -36,12 +34,12 @@ fn hold_on_key(event: KeyEvent, key: Str) {
   if event.key != key { return }
   event.prevent_default()
   Window.focus("pull")
-  if not event.repeat { game.hold(:key(key)) }
+  if not event.repeat { game.hold(:key(key), event.time_stamp) }
 }
 
 fn key_up(event: KeyEvent) {
   if event.key == " " and not game.is_in_cathedral { event.prevent_default() }
-  game.let_go(:key(event.key))
+  game.let_go(:key(event.key), event.time_stamp)
 }
 
 view Page() {
@@ -50,10 +48,10 @@ view Page() {
     // Having on.pointermove makes the pointer report its release even from outside.
     <div
       class="play"
-      on.pointerdown={if event.button == 0 { game.hold(:pointer(event.id)) }}
+      on.pointerdown={if event.button == 0 { game.hold(:pointer(event.id), event.time_stamp) }}
       on.pointermove={}
-      on.pointerup={game.let_go(:pointer(event.id))}
-      on.pointercancel={game.let_go(:pointer(event.id))}
+      on.pointerup={game.let_go(:pointer(event.id), event.time_stamp)}
+      on.pointercancel={game.let_go(:pointer(event.id), event.time_stamp)}
       on.contextmenu.prevent={}
     >
       <div class="stage">

@@ -14,21 +14,24 @@ pub var is_in_cathedral = false
 // The button stays down until the last key or finger has left it.
 var holders = Set<Holder>()
 
-pub live is_held = @session.is_held or not @holders.is_empty()
+pub live is_held = @session.button.is_held or not @holders.is_empty()
 
-pub fn hold(holder: Holder) {
+// Frames and events are timed by the same clock.
+var last_frame_ms = 0.0
+
+pub fn hold(holder: Holder, at_ms: F64) {
   speaker.wake()
-  if @holders.is_empty() { @session.press() }
+  if @holders.is_empty() { @session.press(after_ms: at_ms - @last_frame_ms) }
   @holders.add(holder)
 }
 
-pub fn let_go(holder: Holder) {
+pub fn let_go(holder: Holder, at_ms: F64) {
   if not @holders.has(holder) { return }
 
   // On a touch screen, the browser allows sound only once the finger lifts.
   speaker.wake()
   @holders.swap_remove(holder)
-  if @holders.is_empty() and @session.release() { move_on() }
+  if @holders.is_empty() and @session.release(after_ms: at_ms - @last_frame_ms) { move_on() }
 }
 
 // A key that's let go in another window is never reported.
@@ -67,7 +70,11 @@ pub fn demonstrate() {
   @session = Session.demonstration(@session.shop)
 }
 
-pub fn advance(elapsed_ms: F64) {
+pub fn start_clock(now_ms: F64) { @last_frame_ms = now_ms }
+
+pub fn advance_to(now_ms: F64) {
+  elapsed_ms = now_ms - @last_frame_ms
+  @last_frame_ms = now_ms
   if @is_in_cathedral { return }
   before = copy @session
   @session.advance(elapsed_ms)

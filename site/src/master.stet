@@ -52,8 +52,8 @@ fn is_won_by_button(shop: Shop) -> Bool {
   var session = Session(shop)
   for _ in 0..patience_frames {
     is_due = is_held_after(pulls_for(shop), session.display.tick)
-    if is_due and not session.is_held { session.press() }
-    if session.is_held and not is_due { _ = session.release() }
+    if is_due and not session.button.is_held { session.press() }
+    if session.button.is_held and not is_due { _ = session.release() }
     session.advance(frame_ms)
     if session.is_frozen() { return session.shop == shop and has_triumphed(session) }
   }

@@ -1,4 +1,5 @@
 // One attempt at one shop's window, as it unfolds in real time.
+import ./button { Button }
 import ./display { Display, is_held_after }
 import ./master
 import ./panel { Panel }
@@ -30,7 +31,7 @@ pub type Session {
   pub readonly snow: Snow,
   // In a demonstration, the master dresser works the button.
   pub readonly is_demonstration: Bool = false,
-  pub readonly is_held: Bool = false,
+  pub readonly button: Button = Button(),
   pause: Int = 0,
   ticks_since_finish: Int = 0,
   // How long the button has been down, for a press that began on the panel.
@@ -57,19 +58,20 @@ pub fn Session.is_frozen(self) -> Bool { @frozen_for() is not none }
 
 pub fn Session.panel(self) -> Panel { Panel.of(@shop, @display) }
 
-pub fn Session.press(edit self) {
+// `after_ms` is how long after the latest frame it happened.
+pub fn Session.press(edit self, after_ms: F64 = 0) {
   if @is_demonstration {
     self = Session(@shop)
     return
   }
 
-  @is_held = true
+  @button.set(true, after_ms)
   if @frozen_for() is some(ticks) and ticks >= freezing_ticks { @panel_press = 0 }
 }
 
 // Returns true if this ends a tap on the panel, which asks for the next window.
-pub fn Session.release(edit self) -> Bool {
-  @is_held = false
+pub fn Session.release(edit self, after_ms: F64 = 0) -> Bool {
+  @button.set(false, after_ms)
   @panel_press.take() is not none
 }
 
@@ -87,6 +89,9 @@ spec fn are_new_catches_at(before: Display, after: Display, tick: Int?) -> Bool 
 pub fn Session.advance(edit self, elapsed_ms: F64) {
   claim are_new_catches_at(old @display, @display, @display.tick)
 
+  // A stall is played in fewer ticks than it took, which are spread over the whole of it.
+  stretch = max(1, elapsed_ms / longest_frame_ms)
+  @button.begin_frame(elapsed_ms)
   @spare_ms += elapsed_ms.clamp(0, longest_frame_ms)
   while @spare_ms >= tick_ms {
     invariant are_new_catches_at(old @display, @display, none)
@@ -97,7 +102,7 @@ pub fn Session.advance(edit self, elapsed_ms: F64) {
       continue
     }
 
-    @step()
+    @step(@button.was_held_at(-@spare_ms * stretch))
     if @pause > 0 {
       @spare_ms = min(@spare_ms, tick_ms / 2)
       return
@@ -105,7 +110,7 @@ pub fn Session.advance(edit self, elapsed_ms: F64) {
   }
 }
 
-fn Session.step(edit self) {
+fn Session.step(edit self, is_held: Bool) {
   // Whatever is caught starts a pause.
   claim are_new_catches_at(
     old @display,
@@ -115,7 +120,7 @@ fn Session.step(edit self) {
 
   if @display.is_finished() { @ticks_since_finish += 1 }
   if not @is_frozen() {
-    @step_window()
+    @step_window(is_held)
   } else if @is_demonstration {
     self = Session(@shop)
   } else {
@@ -128,12 +133,12 @@ fn Session.time_panel_press(edit self) {
   if ticks < retry_ticks { @panel_press = ticks + 1 } else { self = Session(@shop) }
 }
 
-fn Session.step_window(edit self) {
+fn Session.step_window(edit self, is_held: Bool) {
   if @is_demonstration {
-    @is_held = is_held_after(master.pulls_for(@shop), @display.tick)
+    @button = Button(is_held: is_held_after(master.pulls_for(@shop), @display.tick))
   }
 
-  @display.step(@is_held)
+  @display.step(if @is_demonstration { @button.is_held } else { is_held })
   @snow.melt(@display.outfits())
   if @display.fresh_catches().last() is some(caught) {
     @pause = if caught.prop.kind.is_accident() { accident_pause } else { catch_pause }

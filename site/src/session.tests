@@ -143,7 +143,12 @@ fn played_in_frames(shop: Shop, flips: [F64], gaps: [F64]) -> Session {
   for gap in gaps {
     for index, at in flips {
       if not (last_frame <= at < last_frame + gap) { continue }
-      if index % 2 == 0 { session.press() } else { _ = session.release() }
+      after_ms = at - last_frame
+      if index % 2 == 0 {
+        session.press(after_ms: after_ms)
+      } else {
+        _ = session.release(after_ms: after_ms)
+      }
     }
 
     session.advance(gap)
@@ -157,6 +162,18 @@ fn played_in_frames(shop: Shop, flips: [F64], gaps: [F64]) -> Session {
 test "a quick tap at the end of a stall only takes up the slack" {
   session = played_in_frames(:thimble, [350, 450], [400, 17, 17, 17, 17])
   expect session.display.mannequins[0].spring.wound == 0
+}
+
+test "a tap at each end of a long stall is still two taps" {
+  session = played_in_frames(:thimble, [0, 190, 810, 1000], [180, 640, 200])
+  expect session.display.mannequins[0].spring.wound == 0
+}
+
+test "a press waits for its time, if the frame after it has an earlier one" {
+  var session = Session(:thimble)
+  session.press(after_ms: 200)
+  for gap in [16.0, 234.0] { session.advance(gap) }
+  expect session.display.dresser == :pulling(3)
 }
 
 type Gap = Int where 4 <= it <= 250
