@@ -1,3 +1,5 @@
+import ./shops { Shop }
+
 fn obey(edit session: Session, words: Str, slowness: Int) {
   while caption(session) != words {
     expect session.display.tick < 2000
@@ -21,4 +23,28 @@ test "the coach warns of the head as soon as the pull has gone too far" {
   session.press()
   obey(edit session, "Too far! Mind the head!", 0)
   expect 1520 < session.display.mannequins[0].spring.wound <= 1525
+}
+
+fn wait_frames(edit session: Session, frames: Int) {
+  for _ in 0..frames { session.advance(1000.0 / 60) }
+}
+
+fn just_finished(shop: Shop) -> Session {
+  var session = Session(shop)
+  session.press()
+  while not session.display.is_finished() { wait_frames(edit session, 1) }
+  _ = session.release()
+  session
+}
+
+fn does_hold_start_again(take session: Session) -> Bool {
+  session.press()
+  wait_frames(edit session, 60)
+  session.display.dresser == :ready
+}
+
+test "a hold tries again as soon as the button says that it will" {
+  var session = just_finished(:rung)
+  while button_words(session).1 != "or hold to try again" { wait_frames(edit session, 1) }
+  expect does_hold_start_again(session)
 }
