@@ -48,3 +48,19 @@ test "a hold tries again as soon as the button says that it will" {
   while button_words(session).1 != "or hold to try again" { wait_frames(edit session, 1) }
   expect does_hold_start_again(session)
 }
+
+test "on every frame after a window is finished, the button does just what it says" {
+  var session = just_finished(each(Shop.thimble, Shop.emporium))
+  for _ in 0..240 {
+    (label, hint) = button_words(session)
+    var tapped = copy session
+    tapped.press()
+    wait_frames(edit tapped, 6)
+    expect tapped.release() == label.starts_with("Tap for")
+    if hint == "or hold to try again" { expect session.is_frozen() }
+    expect does_hold_start_again(session) == session.is_frozen()
+    wait_frames(edit session, 1)
+  }
+
+  expect button_words(session).1 == "or hold to try again"
+}
