@@ -19,7 +19,7 @@ const accident_pause = 16
 // A finished window plays on for this long, while the snow melts and the heads land.
 const lingering_ticks = 110
 
-// The panel takes this long to appear, and ignores the button meanwhile.
+// The panel takes this long to appear, and ignores a tap meanwhile.
 pub const freezing_ticks = 45
 
 // Holding the button on the panel for this long starts the same window again.
@@ -34,7 +34,7 @@ pub type Session {
   pub readonly button: Button = Button(),
   pause: Int = 0,
   ticks_since_finish: Int = 0,
-  // How long the button has been down, for a press that began on the panel.
+  // For a press that began on the panel, how long the window had been frozen by then.
   panel_press: Int? = none,
   // Starting half a tick in keeps a 60 Hz screen's jitter from doubling or dropping ticks.
   spare_ms: F64 = tick_ms / 2,
@@ -56,6 +56,10 @@ pub fn Session.frozen_for(self) -> Int? {
 
 pub fn Session.is_frozen(self) -> Bool { @frozen_for() is not none }
 
+pub fn Session.has_panel_set(self) -> Bool { is_set_after(@frozen_for()) }
+
+fn is_set_after(frozen_for: Int?) -> Bool { frozen_for is some(ticks) and ticks >= freezing_ticks }
+
 pub fn Session.panel(self) -> Panel { Panel.of(@shop, @display) }
 
 // `after_ms` is how long after the latest frame it happened.
@@ -66,13 +70,13 @@ pub fn Session.press(edit self, after_ms: F64 = 0) {
   }
 
   @button.set(true, after_ms)
-  if @frozen_for() is some(ticks) and ticks >= freezing_ticks { @panel_press = 0 }
+  @panel_press = @frozen_for()
 }
 
 // Returns true if this ends a tap on the panel, which asks for the next window.
 pub fn Session.release(edit self, after_ms: F64 = 0) -> Bool {
   @button.set(false, after_ms)
-  @panel_press.take() is not none
+  is_set_after(@panel_press.take())
 }
 
 // Whether each catch was already there, or else was made at `tick`.
@@ -121,16 +125,13 @@ fn Session.step(edit self, is_held: Bool) {
   if @display.is_finished() { @ticks_since_finish += 1 }
   if not @is_frozen() {
     @step_window(is_held)
-  } else if @is_demonstration {
+  } else if @is_demonstration or @is_held_for_retry() {
     self = Session(@shop)
-  } else {
-    @time_panel_press()
   }
 }
 
-fn Session.time_panel_press(edit self) {
-  ticks = @panel_press else return
-  if ticks < retry_ticks { @panel_press = ticks + 1 } else { self = Session(@shop) }
+fn Session.is_held_for_retry(self) -> Bool {
+  @panel_press is some(began) and @frozen_for() is some(now) and now - began > retry_ticks
 }
 
 fn Session.step_window(edit self, is_held: Bool) {
