@@ -54,3 +54,12 @@ test "more wool than the sleeves is still winter, and no silk at all is an expul
   expect verdict([perfect, Outfit { ..perfect, wool_rows: 3 }]).1 == "The Persistence of Winter"
   expect verdict([perfect, Outfit { ..perfect, patches: 0 }]).1 == "The Expulsion from Knitwear"
 }
+
+test "silk that's caught with half a turn to go is on the panel" {
+  var display = Shop.pomfret.open()
+  display.play([Pull { press: 490, release: 690 }])
+  expect display.mannequins[0].catches.map(caught => (caught.prop.kind, caught.angle))
+    == [(:partner, 889), (:silk, 189)]
+  expect Panel.of(:pomfret, display).account()
+    == "You wound on your partner. The silk melted 16% of the snow."
+}
