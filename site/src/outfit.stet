@@ -41,6 +41,13 @@ pub fn Outfit.worn_by(mannequin: Mannequin) -> Outfit {
     (result.patches == 6) == (silk.angle - mannequin.spring.angle() >= mannequin.stand.wool - 360)
   }
 
+  // Any silk that's been wound on shows, and part of a dress is within a patch of its true share.
+  claim if mannequin.catches.first_where(caught => caught.prop.kind.is_silk()) is some(silk) {
+    (wound_on, whole) = (silk.angle - mannequin.spring.angle(), mannequin.stand.wool - 360)
+    (result.patches > 0) == (wound_on > 0)
+      and (not (0 < wound_on < whole) or -whole < result.patches * whole - 6 * wound_on < whole)
+  }
+
   wool = mannequin.stand.wool
   Outfit {
     wool_rows: sweater_rows - min(sweater_rows, mannequin.spring.wound * sweater_rows / wool),
