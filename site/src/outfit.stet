@@ -61,7 +61,8 @@ pub fn Outfit.worn_by(mannequin: Mannequin) -> Outfit {
 fn patches_on(mannequin: Mannequin) -> Int {
   silk = mannequin.catches.first_where(caught => caught.prop.kind.is_silk()) else return 0
   wound_on = silk.angle - mannequin.spring.angle()
-  (wound_on * dress_patches / (mannequin.stand.wool - full_turn)).clamp(0, dress_patches)
+  if wound_on <= 0 { return 0 }
+  (wound_on * dress_patches / (mannequin.stand.wool - full_turn)).clamp(1, dress_patches)
 }
 
 pub fn Outfit.is_well_pulled(self) -> Bool { @wool_rows == 0 and @has_head }
