@@ -156,7 +156,7 @@ fn open_on_phone() -> BrowserTab {
 
 test "the page fits a phone either way up, and a small window" {
   tab = open_on_phone()
-  for size in [(360, 740), (667, 375), (760, 600)] {
+  for size in [(360, 740), (667, 375), (760, 600), (600, 500)] {
     tab.resize(size.0, size.1)
     expect not tab.overflows_horizontally(css("html"))
   }
