@@ -162,6 +162,22 @@ test "the page fits a phone either way up, and a small window" {
   }
 }
 
+test "every control is on the screen and clear of the others, from a small phone up" {
+  set_time_limit(120s)
+  tab = open_game(rate: 4)
+  height = each(320, 480, 500, 568, 800, 900)
+  for width in [320, 360, 480, 520, 568, 600, 640, 700, 768, 840, 896, 1280] {
+    if width < 568 and height < 568 { continue }
+    tab.resize(width, height)
+    boxes = tab.bounding_boxes(css("main button, h1, canvas, .play p"))
+    for index, box in boxes {
+      expect box.x >= 0 and box.x + box.width <= F64(width)
+      expect box.y >= 0 and box.y + box.height <= F64(height)
+      expect not boxes[..index].any(other => other.overlaps(box))
+    }
+  }
+}
+
 test "the tap that opens the cathedral doesn't close it again" {
   tab = open_on_phone()
   tab.tap("The Grand Emporium")
