@@ -24,7 +24,7 @@ main {
 
 main > header {
   display: grid;
-  grid-template-columns: 1fr auto 1fr;
+  grid-template-columns: 1fr minmax(0, auto) 1fr;
   align-items: center;
   gap: 0.6rem 1rem;
   padding: 0.5rem 1.25rem;
@@ -33,13 +33,16 @@ main > header {
 h1, h2 { margin: 0; color: var(--gold); font-variant: small-caps; letter-spacing: 0.04em }
 h1 { font-size: 1.6rem; line-height: 1 }
 
-nav { display: flex; justify-content: center; gap: 0.35rem }
+/* When the top bar is short of room, the shops get narrower. */
+nav { display: flex; justify-content: center; gap: 0.35rem; max-width: 100% }
 
 .shop {
+  flex: 0 1 auto;
   display: grid;
   place-content: center;
   gap: 0;
   width: 2.4rem;
+  min-width: 0;
   height: 2.7rem;
   padding: 0.3rem 0 0;
   border: 2px solid #443d5c;
@@ -118,15 +121,15 @@ canvas { display: block; aspect-ratio: 1280 / 780; height: auto; border-radius: 
 
 /* An upright phone has room to spare below the window, so the button takes it. */
 @media (max-width: 56rem) and (orientation: portrait) {
-  main > header { grid-template-columns: 1fr; justify-items: center; padding: 1rem 0.25rem }
-  .play { grid-template-rows: auto minmax(0, 1fr) }
-  .stage { aspect-ratio: 1280 / 780 }
+  main > header { grid-template-columns: minmax(0, 1fr); justify-items: center; padding: 1rem 0.25rem }
+  .play { grid-template-rows: minmax(0, calc(100vw * 780 / 1280)) minmax(15rem, 1fr) }
   .play footer { flex-direction: column; height: auto; padding-block: 1rem 2rem; text-align: center }
   .pull { width: 100%; height: min(8rem, 16dvh); font-size: 1.6rem }
 }
 
 /* The top bar stays on one line, and its words are left for screen readers. */
 @media (max-width: 52rem) and (orientation: landscape) {
+  h1, .play footer p { font-size: 1rem }
   .tools button { position: relative }
   .tools span { position: absolute; width: 1px; overflow: hidden; opacity: 0 }
 }
