@@ -188,6 +188,15 @@ test "the tap that opens the cathedral doesn't close it again" {
   expect tab.is_visible("The Cathedral")
 }
 
+test "the cathedral stays open if it's opened in the middle of a pull" {
+  tab = open_game()
+  tab.key_down("space")
+  tab.click("Cathedral")
+  tab.key_repeat("space")
+  tab.key_up("space")
+  expect tab.is_visible("The Cathedral")
+}
+
 test "leaving the tab lets go of the button" {
   tab = open_game()
   tab.key_down("space")
