@@ -197,6 +197,19 @@ test "the cathedral stays open if it's opened in the middle of a pull" {
   expect tab.is_visible("The Cathedral")
 }
 
+test "only a fresh press closes the cathedral, whichever key was down as it opened" {
+  (focus, key) = (each(css(".pull"), "Cathedral"), each("enter", "space"))
+  tab = open_game()
+  tab.focus(focus)
+  tab.key_down(key)
+  if not tab.is_visible("The Cathedral") { tab.click("Cathedral") }
+  tab.key_repeat(key)
+  tab.key_up(key)
+  expect tab.is_visible("The Cathedral")
+  tab.press(key)
+  expect not tab.is_visible("The Cathedral")
+}
+
 test "leaving the tab lets go of the button" {
   tab = open_game()
   tab.key_down("space")
