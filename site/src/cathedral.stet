@@ -25,7 +25,9 @@ pub view Cathedral(collection: Collection, on.close) {
           "{collection.panels.size.with_noun("panel", "panels")}. {tidings(collection.perfect_shops())}"
         </p>
       </hgroup>
-      <button on.click={on.close()}>"Back to the street"</button>
+      <button on.click={on.close()} on.keydown={ignore_held_key(event)}>
+        "Back to the street"
+      </button>
     </header>
     if collection.panels.is_empty() {
       <p class="empty">
@@ -42,6 +44,11 @@ pub view Cathedral(collection: Collection, on.close) {
       <button on.click={@shown += batch}>"Show older panels"</button>
     }
   </dialog.Dialog>
+}
+
+// The way out gets the focus as the cathedral opens, when a key may still be down.
+fn ignore_held_key(event: KeyEvent) {
+  if event.repeat and event.key is " " | "Enter" { event.prevent_default() }
 }
 
 fn tidings(perfect_shops: Int) -> Text {
