@@ -48,7 +48,7 @@ fn is_near(piece: Piece, spot: Spot, radius: F64) -> Bool {
   piece.finish is not :line(_) and encloses(outline, spot)
 }
 
-fn is_see_through(piece: Piece) -> Bool {
+pub fn is_see_through(piece: Piece) -> Bool {
   match piece.finish {
     :light(strength) | :gleam(strength) => strength < 0.4
     else => false

@@ -1,6 +1,6 @@
 import ../master
 import ../shops { Shop }
-import ./inspect { includes, tint_at }
+import ./inspect { includes, is_see_through, tint_at }
 
 test "half a dress throws three beams in its own colors, and clears the left of the pavement" {
   var display = Shop.thimble.open(), snow = Snow(1)
@@ -25,5 +25,17 @@ test "in a row, each mannequin's light runs from its own dress to its own stretc
     expect ray.outline[0].0 == if drift < 6 { 545.0 } else { 735.0 }
     landing = (ray.outline[1].0 + ray.outline[2].0) / 2
     expect (landing * 12 / 1280).floor() == F64(drift)
+  }
+}
+
+test "a beam is always faint enough to see a catch through" {
+  var display = Shop.emporium.open()
+  display.play(master.pulls_for(:emporium))
+
+  // That's one whole shimmer.
+  for _ in 0..120 {
+    display.step(false)
+    rays = beams(display).pieces.filter(piece => piece.outline.any(spot => spot.1 < 600))
+    expect rays.size == 24 and rays.all(ray => is_see_through(ray))
   }
 }
