@@ -38,7 +38,7 @@ The proofs are about calls that return. That nothing panics is only tested. No p
 - Tested: that those presses work 150 ms early or late, that the chance comes round again, that "Show me" works at other frame rates, and that the first and last shops can be won through the page itself.
 
 **Every finished window becomes a panel, accidents included, with halos for the fallen.**
-- Proved: too little pull always leaves wool, and too much always costs the head once it's let go. An outfit has every accident that its mannequin caught, and no silk or prop that it didn't. Any silk that was wound on shows, to within a patch of its share of a dress. No tick forgets a catch or the dresser's fall, and the panel has every outfit and that fall. Each candle is earned just when no mannequin has its fault.
+- Proved: too little pull always leaves wool, and too much always costs the head once it's let go. An outfit has every accident that its mannequin caught, and no silk or prop that it didn't. Any silk that was wound on shows, to within a patch of its share of a dress. No tick forgets a catch or the dresser's fall, and the panel has every outfit and that fall. Each candle is earned just when no mannequin has its fault, and only a perfect window has three.
 - Proved: adding a panel to the collection keeps it and all the others, and a shop's candles are those of its best panel.
 - Tested: when the thread snaps, the count of candles, the titles and captions, and that each outfit, accident and halo is drawn on the panel. Also that the page saves the panel, even from two tabs at once, and keeps it through a reload, a spell of full storage, and the loss of local storage that a crash can cause.
 - Checked at run time: a saved panel is shown only if it has an outfit, with its wool and patches in range. One that can't be read stays in storage and hides no other, which is tested.

@@ -45,7 +45,13 @@ pub fn Panel.has(self, virtue: Virtue) -> Bool {
   }
 }
 
-pub fn Panel.candles(self) -> Int { Virtue.all.count(virtue => @has(virtue)) }
+pub fn Panel.candles(self) -> Int {
+  // Only a perfect window has all three, and only a complete ruin has none.
+  claim 0 <= result <= 3 and (result == 3) == @is_perfect()
+  claim (result > 0) == any virtue: Virtue { @has(virtue) }
+
+  Virtue.all.count(virtue => @has(virtue))
+}
 
 pub fn Panel.is_perfect(self) -> Bool {
   claim result == every outfit in @outfits {
