@@ -9,6 +9,13 @@ It's written in Stet, whose pages are experimental, and has been tried only in C
     stet prove
     stet release        # writes the site to site/dist
 
+## Questions for the owner
+
+- **Should a repeat get a panel of its own?** Two windows that turn out just alike share one, which stays where it first hung, so finishing a window may add nothing to the cathedral. Every finish is saved, so they could all be shown.
+- **Should the hand catch any part of a prop?** It catches only a rectangle in the middle, so now and then it passes through the edge of the bunting or the tuba, and the window is still perfect. Catching the whole picture would make the shops harder.
+- **Should a green ring promise a whole dress?** It says only that silk alone is within reach. In the first shop, letting go in its last quarter of a second can be too late. It could stop being green sooner.
+- **Should "Show me" end in a panel?** It hands the window back instead, and earns nothing.
+
 ## How to play
 
 - **The button** is Space, or a mouse or a finger anywhere on the window.
