@@ -32,7 +32,7 @@ The proofs are about calls that return. That nothing panics is only tested. No p
 
 **A mannequin spins back exactly as far as it was wound.**
 - Proved: a spring never spins back further than it was wound, and stops only when the two are equal. Once it's let go it's wound no further, and spins back by 1 to 28 degrees on every tick until it's home. No tick forgets a turn, and no window is finished until every spring is home.
-- Tested: that a pull is as long as the button was held, at 4 frames a second or more, that letting go releases the spring, that a snag hands on the turns that are left, and that a pull that's never let go still ends. Also that the body, the hand and the needle are drawn at the spring's angle, out and back.
+- Tested: that a session's first pull is as long as the button was held, at 4 frames a second or more, that letting go releases the spring, that a snag hands on the turns that are left, and that a pull that's never let go still ends. Also that the body, the hand and the needle are drawn at the spring's angle, out and back.
 
 **It catches only what it visibly touches.**
 - Proved: whatever is caught on a tick has a point in common with the hand on that tick. There the hand is a disc, and a prop is a rectangle. However long a frame takes, the session stops at the tick of a catch.
@@ -54,7 +54,7 @@ The proofs are about calls that return. That nothing panics is only tested. No p
 - Proved: given the outfits, a drift melts just when its own patch of silk is being worn.
 - Tested: that the session gives it the window's outfits, and that the beams and drifts are drawn to match.
 
-The controls and the coach are only tested. Tests check when each noise is due, but nobody has listened to them.
+The controls and the coach are only tested. No page test can press between two frames, so the time that the page gives such a press has only been tried in a real Chromium. Tests check when each noise is due, but nobody has listened to them.
 
 ## The code
 
