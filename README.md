@@ -9,22 +9,16 @@ It's written in Stet, whose pages are experimental, and has been tried only in C
     stet prove
     stet release        # writes the site to site/dist
 
-## Questions for the owner
-
-- **Should a repeat get a panel of its own?** Two windows that turn out just alike share one, which stays where it first hung, so finishing a window may add nothing to the cathedral. Every finish is saved, so they could all be shown.
-- **Should the hand catch any part of a prop?** It catches only a rectangle in the middle, so now and then it passes through the edge of the bunting or the tuba, and the window is still perfect. Catching the whole picture would make the shops harder.
-- **Should a green ring promise a whole dress?** It says only that silk alone is within reach. In the first shop, letting go in its last quarter of a second can be too late. It could stop being green sooner.
-- **Should "Show me" end in a panel?** It hands the window back instead, and earns nothing.
-
 ## How to play
 
 - **The button** is Space, or a mouse or a finger anywhere on the window.
 - **The arch** over a mannequin shows your pull. White leaves wool on, green is right, and red sends the head next door. Hold on for longer still, and the thread snaps. A quick tap only takes up the slack.
 - **The ring** is the hand's reach. It's green when only silk is inside, and red when anything else is passing. The hand catches things for the whole of the spin back, so mind what's coming too.
+- **The hand** catches only the middle of a prop, so it may graze the edge of the bunting or the tuba and spare you.
 - **In a row,** a spinning mannequin snags the next one's thread, winds it with the turns it has left, and lets it go.
 - **On a panel,** tap for the next shop or hold to try again. Its three candles are for a true pull, a whole dress and catching nothing else.
 
-"Show me" plays the window perfectly, and R starts it again. The Cathedral keeps your panels in this browser, and saves any of them as a picture. Two windows that turn out just alike share a panel.
+"Show me" plays the window perfectly and hands it back, and earns no panel. R starts the window again. The Cathedral keeps your panels in this browser, and saves any of them as a picture. Two windows that turn out just alike share a panel.
 
 ## The rules it keeps
 
