@@ -112,3 +112,21 @@ test "the ring doesn't warn of a partner who has already been caught" {
   expect spared.within_reach(spared.mannequins[1].stand).has(:partner)
   expect not caught.within_reach(caught.mannequins[1].stand).has(:partner)
 }
+
+// The color of the ring that the dresser is at.
+fn ring_tint(display: Display) -> Tint? {
+  reach(display, display.mannequins[display.current]).pieces.last()?.tint
+}
+
+test "the ring isn't green when the silk is about to leave, or the chandelier to arrive" {
+  (shop, pull) = each(
+    (Shop.thimble, Pull { press: 204, release: 360 }),
+    (Shop.emporium, Pull { press: 0, release: 165 }),
+  )
+  var display = shop.open()
+  display.play([pull], last_tick: pull.release)
+  shown = ring_tint(display)
+  display.play([pull])
+  expect display.outfits()[0].is_well_pulled() and not display.is_perfect()
+  expect shown != tints.shoot
+}
