@@ -13,7 +13,7 @@ It's written in Stet, whose pages are experimental, and has been tried only in C
 
 - **The button** is Space, or a mouse or a finger anywhere on the window.
 - **The arch** over a mannequin shows your pull. White leaves wool on, green is right, and red sends the head next door. Hold on for longer still, and the thread snaps. A quick tap only takes up the slack.
-- **The ring** is the hand's reach. It's green when only silk is inside, and red when anything else is passing. The hand catches things for the whole of the spin back, so mind what's coming too.
+- **The ring** is the hand's reach. It's red when anything but silk is inside. With only silk, the ring that you're at is green if letting go now, from anywhere in the arch's green, would perfectly dress that mannequin and all that it goes on to spin. Otherwise it's amber and dashed, as when the silk is leaving or something else is coming. That's a promise until something goes wrong. A ring further down a row is green for any silk alone, and promises nothing.
 - **The hand** catches only the middle of a prop, so it may graze the edge of the bunting or the tuba and spare you.
 - **In a row,** a spinning mannequin snags the next one's thread, winds it with the turns it has left, and lets it go.
 - **On a panel,** tap for the next shop or hold to try again. Its three candles are for a true pull, a whole dress and catching nothing else.
@@ -37,6 +37,11 @@ The proofs are about calls that return. That nothing panics is only tested. No p
 **Every window can be dressed perfectly with the one button.**
 - Proved: perfect means that every mannequin has its head, no wool, all six patches and no accident. site/src/master.stet has the presses for each shop, and the compiler plays them to a perfect panel in three ways: tick by tick, through a session's button at 60 frames a second, and as "Show me" at that rate.
 - Tested: that those presses work 150 ms early or late, that the chance comes round again, that "Show me" works at other frame rates, and that the first and last shops can be won through the page itself.
+
+**Letting go on two greens never spoils a window that has no mistake so far.**
+- Tested, for every tick to press and every tick to let go, in the 18 seconds after which each shop repeats: the dresser's ring is green just when it has only silk and every pull in the arch's green ends perfectly. The green times are written out in site/src/shops.stet, and that test lists any that a change makes wrong.
+- Tested: that letting go changes no ring, that only amber is dashed, and that the first shop says "Let go!" just when both are green.
+- The promise is about the tick at which you let go. A slow screen may still be showing an earlier one.
 
 **Every finished window becomes a panel, accidents included, with halos for the fallen.**
 - Proved: too little pull always leaves wool, and too much always costs the head once it's let go. An outfit has every accident that its mannequin caught, and no silk or prop that it didn't. Any silk that was wound on shows, to within a patch of its share of a dress. No tick forgets a catch or the dresser's fall, and the panel has every outfit and that fall. Each candle is earned just when no mannequin has its fault, and only a perfect window has three.

@@ -328,6 +328,23 @@ test "the canvas shows the ring's color, the wall and each shop's own glass" {
   expect teal.g > teal.r + 40 and teal.b < teal.g + 40
 }
 
+test "a late pull gets an amber ring and no call to let go, and still misses the silk" {
+  tab = open_game()
+  wait(3400ms)
+  tab.key_down("space")
+  wait(2200ms)
+  green = color_at(tab, 551, 390)
+  expect green.g > green.r + 60 and caption(tab) == "Let go!"
+  wait(300ms)
+  amber = color_at(tab, 551, 390)
+  expect amber.r > amber.g + 40 and amber.g > amber.b + 60
+  expect caption(tab) == "Hold until the arch and the ring are both green."
+  wait(100ms)
+  tab.key_up("space")
+  wait(2s)
+  expect caption(tab) == "No silk went on."
+}
+
 test "a second try gets a panel of its own, on the canvas and in the cathedral" {
   set_time_limit(120s)
   tab = open_game(rate: 4)

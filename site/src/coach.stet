@@ -17,12 +17,13 @@ pub fn caption(session: Session) -> Text {
 
 fn lesson(display: Display) -> Str {
   (now, mannequin) = (display.tick, display.mannequins[0])
+  (stand, wound) = (mannequin.stand, mannequin.spring.wound)
   match display.dresser {
     :ready if is_perfect_after(display, Pull { press: now + reaction, release: now + good_hold }) =>
       "Now! Press, and keep holding."
     :ready => "Hold to unravel the sweater, and let go to wind on the silk. Wait for your partner…"
-    :pulling(_) if mannequin.spring.wound > mannequin.stand.limit => "Too far! Mind the head!"
-    :pulling(_) if is_perfect_after(display, Pull { press: now, release: now }) => "Let go!"
+    :pulling(_) if wound > stand.limit => "Too far! Mind the head!"
+    :pulling(_) if wound >= stand.wool and display.ring(stand) == :green => "Let go!"
     :pulling(_) => "Hold until the arch and the ring are both green."
     else => "It spins back just as far, and catches whatever its hand touches."
   }

@@ -87,6 +87,16 @@ pub fn Display.within_reach(self, stand: Stand) -> List<Kind> {
   @passing().filter(prop => stand.can_reach(prop, @tick)).map(prop => prop.kind)
 }
 
+pub type Ring = empty | red | amber | green
+
+// It doesn't depend on the dresser or the spring, so letting go doesn't change it.
+pub fn Display.ring(self, stand: Stand) -> Ring {
+  near = @within_reach(stand)
+  if near.is_empty() { return :empty }
+  if near.any(kind => kind.is_accident()) { return :red }
+  if stand.chance is some(chance) and not chance.is_open(@tick) { :amber } else { :green }
+}
+
 // What one mannequin could still catch. The thread comes first, since the hand only brushes it.
 fn Display.loose_props(self, index: Int) -> List<Prop> {
   var loose = @passing()

@@ -1,5 +1,5 @@
 // One mannequin: its spring, its outstretched hand, and what the hand has caught.
-import ./props { Prop }
+import ./props { Lap, Prop, usual_lap }
 import ./spring { Spring }
 import ./stage { Point, hand_level, times_cosine, times_sine }
 
@@ -14,8 +14,15 @@ const thread_length = 110
 
 pub const head_flight_ticks = 60
 
-// The woollens are gone after `wool` degrees, and the head comes off beyond `limit`.
-pub data Stand { x: Int, wool: Int, limit: Int } where 720 <= wool <= limit
+// The ticks of each lap at which only silk is in reach, and letting go anywhere from `wool` to
+// `limit` perfectly dresses the mannequin and every one that it goes on to spin.
+pub data Chance { from: Int, until: Int, lap: Lap = usual_lap }
+
+pub fn Chance.is_open(self, tick: Int) -> Bool { @from <= tick.floor_mod(@lap) < @until }
+
+// The woollens are gone after `wool` degrees, and the head comes off beyond `limit`. A stand that
+// its neighbor spins has no `chance` of its own.
+pub data Stand { x: Int, wool: Int, limit: Int, chance: Chance? = none } where 720 <= wool <= limit
 
 // `angle` is where the hand was, and so also how far the prop will be wound on.
 pub data Catch { prop: Prop, tick: Int, angle: Int }

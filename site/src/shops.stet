@@ -1,7 +1,7 @@
 // The eight windows of the street, in the order that they're played.
 import json { Json }
 import ./display { Display }
-import ./mannequin { Stand }
+import ./mannequin { Chance, Stand }
 import ./props { Kind, Lap, Prop, usual_lap }
 
 pub table Shop | sign: Str              | advice: Str {
@@ -21,25 +21,39 @@ pub fn Shop.next(self) -> Shop? { Shop.all.get(Int(self) + 1) }
 
 pub fn Shop.open(self) -> Display { Display(@stands(), @props()) }
 
+// A chance takes too many plays to find in a frame, or in a build. So they're written out here, and
+// art/scene.tests plays every pull and lists any tick that's wrong.
 fn Shop.stands(self) -> List<Stand> {
   match self {
-    :thimble => [Stand { x: 640, wool: 1080, limit: 1520 }]
-    :jubilee => [Stand { x: 640, wool: 1440, limit: 1800 }]
-    :rung => [Stand { x: 600, wool: 1080, limit: 1380 }]
-    :pomfret => [Stand { x: 660, wool: 1800, limit: 2060 }]
-    :twins => row([545, 735])
-    :bridal => [
-      Stand { x: 400, wool: 1080, limit: 1340 },
-      Stand { x: 880, wool: 1440, limit: 1700 },
+    :thimble => [
+      Stand { x: 640, wool: 1080, limit: 1520, chance: Chance { from: 265, until: 345 } },
     ]
-    :oompah => row([450, 640, 830])
-    :emporium => row([375, 565, 755, 945])
+    :jubilee => [
+      Stand { x: 640, wool: 1440, limit: 1800, chance: Chance { from: 291, until: 345 } },
+    ]
+    :rung => [Stand { x: 600, wool: 1080, limit: 1380, chance: Chance { from: 306, until: 360 } }]
+    :pomfret => [
+      Stand {
+        x: 660,
+        wool: 1800,
+        limit: 2060,
+        chance: Chance { from: 813, until: 894, lap: 1080 },
+      },
+    ]
+    :twins => row([545, 735], Chance { from: 231, until: 307 })
+    :bridal => [
+      Stand { x: 400, wool: 1080, limit: 1340, chance: Chance { from: 173, until: 219 } },
+      Stand { x: 880, wool: 1440, limit: 1700, chance: Chance { from: 358, until: 404 } },
+    ]
+    :oompah => row([450, 640, 830], Chance { from: 203, until: 271 })
+    :emporium => row([375, 565, 755, 945], Chance { from: 202, until: 242 })
   }
 }
 
 // A few degrees are lost at each snag, so those further down a row have a little less wool.
-fn row(places: [Int]) -> List<Stand> {
-  places.map(x => Stand { x, wool: if x == places[0] { 1440 } else { 1400 }, limit: 1760 })
+fn row(places: [Int], chance: Chance) -> List<Stand> {
+  [Stand { x: places[0], wool: 1440, limit: 1760, chance }]
+    + places[1..].map(x => Stand { x, wool: 1400, limit: 1760 })
 }
 
 fn Shop.props(self) -> List<Prop> {

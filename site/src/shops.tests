@@ -13,6 +13,8 @@ test "a crossing prop starts and ends out of sight" {
 
 test "every window repeats within 18 seconds" {
   expect Shop.all.all(shop => shop.props().all(prop => 1080 % prop.lap == 0))
+  chances = Shop.all.flat_map(shop => shop.stands().filter_map(stand => stand.chance))
+  expect chances.all(chance => 1080 % chance.lap == 0)
 }
 
 expect Shop.thimble.next() == Shop.jubilee

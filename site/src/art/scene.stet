@@ -94,24 +94,24 @@ fn ribbon(mannequin: Mannequin, colorway: Int, tick: Int) -> Glass {
 fn reach(display: Display, mannequin: Mannequin) -> Glass {
   var glass = Glass()
   if mannequin.spring.phase == :spent { return glass }
-  tint = reach_tint(display, mannequin)
   (x, y) = on_stage(mannequin, (0, dummy.hand_place(0).1))
   (across, down) = (F64(arm_length), F64(hand_dip))
-  ring = List.filled_by(61, step => {
+  edge = List.filled_by(61, step => {
     degrees = F64(step) * 5 - 60
     hand = (x + across * cosine(degrees), y + down * sine(degrees))
     outward = (across * sine(degrees)).atan2(down * cosine(degrees)).to_degrees()
     polar(hand, F64(hand_radius), outward)
   })
 
-  glass.cord(ring, if tint == tints.ice { 1.5 } else { 5 }, tint)
-  glass
-}
+  match display.ring(mannequin.stand) {
+    :empty => glass.cord(edge, 1.5, tints.ice)
+    :red => glass.cord(edge, 5, tints.ruby.lighter(10))
+    // It's dashed, for those who can't tell the colors apart.
+    :amber => for step in 1..60 by 5 { glass.cord(edge[step..step + 4], 5, tints.amber) }
+    :green => glass.cord(edge, 5, tints.shoot)
+  }
 
-fn reach_tint(display: Display, mannequin: Mannequin) -> Tint {
-  near = display.within_reach(mannequin.stand)
-  if near.is_empty() { return tints.ice }
-  if near.any(kind => kind.is_accident()) { tints.ruby.lighter(10) } else { tints.shoot }
+  glass
 }
 
 // The radius of a flash, without its rays.

@@ -100,6 +100,8 @@ test "at every tick of every shop, the ring's color says what the hand could tou
       near = display.props.filter(prop => could_touch(mannequin, prop, display.tick))
       expect reach(display, mannequin).pieces.last()?.tint == match near.map(prop => prop.kind) {
         [] => tints.ice
+        [:silk] | [:remnant] if mannequin.stand.chance?.is_open(display.tick) == false =>
+          tints.amber
         [:silk] | [:remnant] => tints.shoot
         else => tints.ruby.lighter(10)
       }
@@ -121,7 +123,7 @@ fn ring_tint(display: Display) -> Tint? {
   reach(display, display.mannequins[display.current]).pieces.last()?.tint
 }
 
-test "the ring isn't green when the silk is about to leave, or the chandelier to arrive" {
+test "the ring is amber when the silk is about to leave, or the chandelier to arrive" {
   (shop, pull) = each(
     (Shop.thimble, Pull { press: 204, release: 360 }),
     (Shop.emporium, Pull { press: 0, release: 165 }),
@@ -131,7 +133,32 @@ test "the ring isn't green when the silk is about to leave, or the chandelier to
   shown = ring_tint(display)
   display.play([pull])
   expect display.outfits()[0].is_well_pulled() and not display.is_perfect()
-  expect shown != tints.shoot
+  expect shown == tints.amber
+}
+
+test "left alone, the first and last shops are green for a good while, and amber beside it" {
+  (shop, from, to, tint) = each(
+    (Shop.thimble, 270, 342, tints.shoot),
+    (Shop.emporium, 165, 165, tints.amber),
+    (Shop.emporium, 204, 240, tints.shoot),
+    (Shop.emporium, 252, 252, tints.amber),
+  )
+  var display = shop.open()
+  for tick in from..=to {
+    display.play([], last_tick: tick)
+    expect ring_tint(display) == tint
+  }
+}
+
+test "only an amber ring is dashed, and its dashes are on the edge of the hand's reach" {
+  (tick, tint, strokes) =
+    each((220, tints.ruby.lighter(10), 1), (300, tints.shoot, 1), (354, tints.amber, 12))
+  var display = Shop.thimble.open()
+  display.play([], last_tick: tick)
+  colored = reach(display, display.mannequins[0]).pieces.filter(piece => piece.tint == tint)
+  spots = colored.flat_map(piece => piece.outline)
+  expect colored.size == strokes and spots.all(spot => spots.count(other => other == spot) == 1)
+  expect spots.all(spot => (distance_from_hand(spot, 640) - 12).abs() < 1)
 }
 
 fn wound(display: Display) -> Int { display.mannequins[display.current].spring.wound }

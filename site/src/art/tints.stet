@@ -25,6 +25,7 @@ pub const gold = hsl(44, 98, 56)
 pub const halo = hsl(47, 100, 57)
 pub const plaster = hsl(34, 64, 72)
 pub const tweed = hsl(36, 94, 54)
+pub const amber = hsl(38, 100, 50)
 pub const ruby = hsl(352, 86, 47)
 pub const sapphire = hsl(220, 84, 50)
 pub const emerald = hsl(152, 74, 36)
