@@ -475,3 +475,31 @@ test "a damaged panel hides no other, wherever it's saved, and is left as it was
     expect tab.stored_file("panels/{position}")?.text() == bad
   }
 }
+
+// The cathedral's heading, and then each panel's caption.
+fn words_in_cathedral(tab: BrowserTab) -> List<Text> {
+  tab.click("Cathedral")
+  words = tab.texts(css(".cathedral hgroup p, figcaption p"))
+  tab.press("escape")
+  words
+}
+
+const woolly = "Too little pull: there's wool left. No silk went on."
+
+test "a window that turns out like an earlier one brings its panel to the front, with a count" {
+  tab = open_game(rate: 4)
+  for shop in [Shop.thimble, :rung, :thimble] {
+    tab.click(shop.sign)
+    pull(tab, 0s, 700ms)
+    wait(2s)
+  }
+
+  wanted: List<Text> = [
+    "2 panels. 0 of 8 shops perfectly dressed.",
+    "Thimble & Daughters. {woolly} Finished 2 times.",
+    "Rung & Rung. {woolly}",
+  ]
+  expect words_in_cathedral(tab) == wanted
+  tab.reload()
+  expect words_in_cathedral(tab) == wanted
+}
