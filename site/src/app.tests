@@ -503,3 +503,32 @@ test "a window that turns out like an earlier one brings its panel to the front,
   tab.reload()
   expect words_in_cathedral(tab) == wanted
 }
+
+// With only three shops, many finishes are repeats.
+type ShopNumber = Int where 0 <= it < 3
+type Triumphs = List<ShopNumber> where it.size <= 8
+
+test "any saved finishes are each counted once, and the latest is first" (
+  older: Triumphs,
+  newer: Triumphs,
+) {
+  set_time_limit(120s)
+  tab = open_game(rate: 4)
+  tab.store(:local, "cathedral", old_save_of(older.map(at => saved_triumph(Shop.all[at].name))))
+  for index, at in newer {
+    tab.store_file("panels/{index}", saved_triumph(Shop.all[at].name).bytes)
+  }
+
+  finishes = older + newer
+  var wanted = List<Text>()
+  for index, at in reverse finishes {
+    if finishes[index + 1..].has(at) { continue }
+    times = finishes.count(other => other == at)
+    count = if times == 1 { "" } else { " Finished {times} times." }
+    wanted.push("{Shop.all[at].sign}. Perfectly dressed, and all the snow has melted.{count}")
+  }
+
+  words = words_in_cathedral(tab)
+  expect words[1..] == wanted
+  expect words[0].starts_with("{wanted.size} panel")
+}

@@ -9,6 +9,8 @@ pub data Collection { panels: List<Panel> = [] }
 Collection is Json { is_saved = true }
 
 pub fn Collection.add(edit self, panel: Panel) {
+  // The window that was finished last always has the newest panel.
+  claim @panels.last() == panel
   claim @panels.has(panel)
   claim every earlier in old @panels { @panels.has(earlier) }
   claim if (old @panels).has(panel) {
