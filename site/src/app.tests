@@ -1,6 +1,5 @@
 import json
 import test_tabs { BrowserTab, becomes_true, css, open_blank_tab, wait }
-import ./collection { Collection }
 import ./mannequin { hand_at }
 import ./outfit { Outfit }
 import ./panel { Panel }
@@ -305,7 +304,7 @@ test "the cathedral shows the newest twelve panels, and the rest when asked" {
   })
 
   tab = open_game()
-  tab.store(:local, "cathedral", json.encode(Collection { panels }))
+  tab.store(:local, "cathedral", old_save_of(panels.map(panel => json.encode(panel))))
   tab.click("Cathedral")
   expect tab.count(css("figure")) == 12
   tab.click("Show older panels")

@@ -37,7 +37,8 @@ pub view Cathedral(collection: Collection, on.close) {
     <div class="nave">
       oldest = max(0, collection.panels.size - @shown)
       for index in reverse oldest..collection.panels.size {
-        <Exhibit panel={collection.panels[index]}/>
+        panel = collection.panels[index]
+        <Exhibit panel={panel} caption={collection.caption(panel)}/>
       }
     </div>
     if @shown < collection.panels.size {
@@ -56,7 +57,7 @@ fn tidings(perfect_shops: Int) -> Text {
   "{perfect_shops} of {Shop.all.size} shops perfectly dressed."
 }
 
-view Exhibit(panel: Panel) {
+view Exhibit(panel: Panel, caption: Str) {
   <figure>
     <canvas
       key={panel}
@@ -65,7 +66,7 @@ view Exhibit(panel: Panel) {
       on.mount={hang(element, panel)}
     ></canvas>
     <figcaption>
-      <p><strong>"{panel.shop.sign}. "</strong>{panel.account()}</p>
+      <p><strong>"{panel.shop.sign}. "</strong>{caption}</p>
       <button
         class="ghost small"
         aria-label="Save {panel.title()}"

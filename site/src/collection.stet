@@ -1,35 +1,49 @@
 // The panels that the cathedral keeps.
-import json { Json }
 import ./panel { Panel }
 import ./shops { Shop }
 
-// The oldest is first. A window that turns out just as an earlier one did shares its panel.
-pub data Collection { panels: List<Panel> = [] }
+// Windows that turn out just alike share a panel. The one that was finished last is at the end.
+pub type Collection { pub readonly panels: List<Panel> = [], finishes: List<Panel> = [] }
+  claim @panels.last() == @finishes.last()
+  // Every finish has a panel, and no panel hangs twice.
+  claim every panel: Panel {
+    @panels.count(other => other == panel) == if @finishes.has(panel) { 1 } else { 0 }
+  }
 
-Collection is Json { is_saved = true }
+// The oldest finish comes first.
+pub fn Collection.of(finishes: [Panel]) -> Collection {
+  claim every panel: Panel { result.panels.has(panel) == finishes.has(panel) }
+  claim result.panels.last() == finishes.last()
 
-pub fn Collection.add(edit self, panel: Panel) {
+  // Each finish is counted exactly once.
+  claim every panel: Panel {
+    result.times_finished(panel) == finishes.count(other => other == panel)
+  }
+
+  var whole = Collection {}
+  for panel in finishes { whole.add(panel) }
+  whole
+}
+
+fn Collection.add(edit self, panel: Panel) {
   // The window that was finished last always has the newest panel.
   claim @panels.last() == panel
   claim @panels.has(panel)
   claim every earlier in old @panels { @panels.has(earlier) }
-  claim if (old @panels).has(panel) {
-    @panels == old @panels
-  } else {
-    @panels == old @panels + [panel]
-  }
 
-  if not @panels.has(panel) { @panels.push(panel) }
+  // The others keep their order.
+  claim @panels == (old @panels).filter(other => other != panel) + [panel]
+
+  @panels.retain(other => other != panel)
+  @panels.push(panel)
+  @finishes.push(panel)
 }
 
-pub fn Collection.followed_by(self, later: [Panel]) -> Collection {
-  claim every panel: Panel {
-    result.panels.has(panel) == (@panels.has(panel) or later.has(panel))
-  }
+fn Collection.times_finished(self, panel: Panel) -> Int { @finishes.count(other => other == panel) }
 
-  var whole = self
-  for panel in later { whole.add(panel) }
-  whole
+pub fn Collection.caption(self, panel: Panel) -> Text {
+  times = @times_finished(panel)
+  if times > 1 { "{panel.account()} Finished {times} times." } else { panel.account() }
 }
 
 pub fn Collection.most_candles(self, shop: Shop) -> Int {

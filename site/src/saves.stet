@@ -9,10 +9,14 @@ import ./panel { Panel }
 // it. The keys sort by time.
 live finished = storage.records<Panel>("panels")
 
-// Earlier versions of the page kept their panels here. It's only read.
-live old_save = storage.slot("cathedral", Collection {}, from_text: readable_panels)
+data OldSave { panels: List<Panel> = [] }
 
-pub live collection = @old_save.value.followed_by(oldest_first(@finished.all))
+OldSave is Json { is_saved = true }
+
+// Earlier versions of the page kept their panels here. It's only read, and each is one finish.
+live old_save = storage.slot("cathedral", OldSave {}, from_text: readable_panels)
+
+pub live collection = Collection.of(@old_save.value.panels + oldest_first(@finished.all))
 
 pub fn keep(panel: Panel) {
   @finished.set("{uuid.v7(Clock.now(), Random.bytes(16))}", panel)
@@ -25,8 +29,8 @@ fn oldest_first(panels: Map<Text, Panel>) -> List<Panel> {
 data Unread is Json { panels: List<json.RawJson> }
 
 // A damaged save is read a panel at a time, so that one bad panel doesn't take the rest with it.
-fn readable_panels(text: Str) -> Collection? {
-  if json.try_decode<Collection>(text) is some(whole) { return whole }
+fn readable_panels(text: Str) -> OldSave? {
+  if json.try_decode<OldSave>(text) is some(whole) { return whole }
   unread = try json.try_decode<Unread>(text)
-  Collection { panels: unread.panels.filter_map(panel => json.try_decode<Panel>(panel.text())) }
+  OldSave { panels: unread.panels.filter_map(panel => json.try_decode<Panel>(panel.text())) }
 }
