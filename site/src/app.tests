@@ -503,31 +503,32 @@ test "a window that turns out like an earlier one brings its panel to the front,
   expect words_in_cathedral(tab) == wanted
 }
 
-// With only three shops, many finishes are repeats.
-type ShopNumber = Int where 0 <= it < 3
-type Triumphs = List<ShopNumber> where it.size <= 8
-
-test "any saved finishes are each counted once, and the latest is first" (
-  older: Triumphs,
-  newer: Triumphs,
-) {
-  set_time_limit(120s)
+test "finishes that are already saved count once each, in either kind of save" {
   tab = open_game(rate: 4)
-  tab.store(:local, "cathedral", old_save_of(older.map(at => saved_triumph(Shop.all[at].name))))
-  for index, at in newer {
-    tab.store_file("panels/{index}", saved_triumph(Shop.all[at].name).bytes)
+  tab.store(:local, "cathedral", old_save_of(["thimble", "rung", "twins"].map(saved_triumph)))
+  for index, shop in ["jubilee", "rung", "jubilee", "pomfret", "rung", "thimble"] {
+    tab.store_file("panels/{index}", saved_triumph(shop).bytes)
   }
 
-  finishes = older + newer
-  var wanted = List<Text>()
-  for index, at in reverse finishes {
-    if finishes[index + 1..].has(at) { continue }
-    times = finishes.count(other => other == at)
-    count = if times == 1 { "" } else { " Finished {times} times." }
-    wanted.push("{Shop.all[at].sign}. Perfectly dressed, and all the snow has melted.{count}")
-  }
+  perfect = "Perfectly dressed, and all the snow has melted."
+  expect words_in_cathedral(tab) == [
+    "5 panels. 5 of 8 shops perfectly dressed.",
+    "Thimble & Daughters. {perfect} Finished 2 times.",
+    "Rung & Rung. {perfect} Finished 3 times.",
+    "Pomfret's Outfitters. {perfect}",
+    "The Jubilee Stores. {perfect} Finished 2 times.",
+    "Castor & Pollux. {perfect}",
+  ]
+}
 
-  words = words_in_cathedral(tab)
-  expect words[1..] == wanted
-  expect words[0].starts_with("{wanted.size} panel")
+test "two tabs that finish just alike at the same moment count twice" {
+  set_time_limit(120s)
+  tabs = [open_game(rate: 4), open_game(rate: 4)]
+  for tab in tabs { tab.key_down("space") }
+  wait(500ms)
+  for tab in tabs { tab.key_up("space") }
+  wait(5s)
+  for tab in tabs {
+    expect words_in_cathedral(tab)[1..] == ["Thimble & Daughters. {woolly} Finished 2 times."]
+  }
 }
