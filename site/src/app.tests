@@ -1,5 +1,6 @@
 import json
 import test_tabs { BrowserTab, becomes_true, css, open_blank_tab, wait }
+import uuid
 import ./mannequin { hand_at }
 import ./outfit { Outfit }
 import ./panel { Panel }
@@ -531,4 +532,13 @@ test "two tabs that finish just alike at the same moment count twice" {
   for tab in tabs {
     expect words_in_cathedral(tab)[1..] == ["Thimble & Daughters. {woolly} Finished 2 times."]
   }
+}
+
+test "the window that was finished last is first, even after the clock has been set back" {
+  tab = open_game(rate: 4)
+  key = uuid.v7(Clock.now() + 1h, Random.bytes(16))
+  tab.store_file("panels/{key}", saved_triumph("twins").bytes)
+  for shop in [Shop.thimble, :rung, :thimble] { botch(tab, shop) }
+  tab.reload()
+  expect signs_in_cathedral(tab) == ["Thimble & Daughters", "Rung & Rung", "Castor & Pollux"]
 }
