@@ -46,7 +46,7 @@ The proofs are about calls that return. That nothing panics is only tested. No p
 **Every finished window becomes a panel, accidents included, with halos for the fallen.**
 - Proved: too little pull always leaves wool, and too much always costs the head once it's let go. An outfit has every accident that its mannequin caught, and no silk or prop that it didn't. Any silk that was wound on shows, to within a patch of its share of a dress. No tick forgets a catch or the dresser's fall, and the panel has every outfit and that fall. Each candle is earned just when no mannequin has its fault, and only a perfect window has three.
 - Proved: given the finishes in order, each has a panel, no panel hangs twice, the last one finished is at the front, and each finish is counted once. Reading them from storage, and showing the order and the counts, are only tested. A shop's candles are those of its best panel.
-- Tested: when the thread snaps, the count of candles, the titles and captions, and that each outfit, accident and halo is drawn on the panel. Also that the page saves the panel, even from two tabs at once, and keeps it through a reload, a spell of full storage, and the loss of local storage that a crash can cause.
+- Tested: when the thread snaps, the count of candles, the titles and captions, and that each outfit, accident and halo is drawn on the panel. Also that the page saves the panel once, even from two tabs at the same moment, puts it first even if the clock has been set back, and keeps it through a reload, a spell of full storage, and the loss of local storage that a crash can cause.
 - Checked at run time: a saved panel is shown only if it has an outfit, with its wool and patches in range. One that can't be read stays in storage and hides no other, which is tested.
 
 **Each patch of spring color throws light that melts the snow.**

@@ -6,7 +6,7 @@ import ./collection { Collection }
 import ./panel { Panel }
 
 // Each finished window is a record of its own, so neither a crash nor another tab's save can undo
-// it. The keys sort by time.
+// it. The keys sort in the order that they were made, even if the clock is set back.
 live finished = storage.records<Panel>("panels")
 
 data OldSave { panels: List<Panel> = [] }
@@ -19,7 +19,8 @@ live old_save = storage.slot("cathedral", OldSave {}, from_text: readable_panels
 pub live collection = Collection.of(@old_save.value.panels + oldest_first(@finished.all))
 
 pub fn keep(panel: Panel) {
-  @finished.set("{uuid.v7(Clock.now(), Random.bytes(16))}", panel)
+  latest = @finished.all.keys().filter_map(key => uuid.parse(key)).max()
+  @finished.set("{uuid.v7_after(latest, Clock.now(), Random.bytes(16))}", panel)
 }
 
 fn oldest_first(panels: Map<Text, Panel>) -> List<Panel> {
