@@ -542,3 +542,26 @@ test "the window that was finished last is first, even after the clock has been 
   tab.reload()
   expect signs_in_cathedral(tab) == ["Thimble & Daughters", "Rung & Rung", "Castor & Pollux"]
 }
+
+fn bare_click(tab: BrowserTab) { tab.fire_event(css(".pull"), "click") }
+
+test "bare clicks dress a window and go on to the next, where a mouse's click is still a tap" {
+  tab = open_game()
+  for _ in 0..2 {
+    wait(2500ms)
+    bare_click(tab)
+  }
+
+  wait(2s)
+  expect caption(tab) == "Perfectly dressed, and all the snow has melted."
+  wait_for_panel(tab)
+  bare_click(tab)
+  expect tab.name_of(css("canvas")) == "The window of The Jubilee Stores"
+  expect not is_button_down(tab)
+  tab.click(css(".pull"))
+  expect not is_button_down(tab)
+
+  // Any pull at all would have finished the window by now.
+  wait(2s)
+  expect caption(tab) == Shop.jubilee.advice
+}
