@@ -565,3 +565,93 @@ test "bare clicks dress a window and go on to the next, where a mouse's click is
   wait(2s)
   expect caption(tab) == Shop.jubilee.advice
 }
+
+type Input = space | enter | mouse | finger | bare_click
+
+fn tap_with(tab: BrowserTab, input: Input) {
+  match input {
+    :space | :enter => tab.press_in(css(".pull"), input.name)
+    :mouse => tab.click(css(".pull"))
+    :finger => tab.tap(css(".pull"))
+    :bare_click => bare_click(tab)
+  }
+}
+
+test "every kind of press counts once at every stage, and only a bare click on a ready dresser holds" {
+  set_time_limit(120s)
+  input = Input.all[each(0..Input.all.size)]
+  tab = open_game(rate: 4)
+  tab.click("Show me")
+  tap_with(tab, input)
+  expect tab.is_visible("Hold to pull") and not is_button_down(tab)
+
+  tap_with(tab, input)
+  expect is_button_down(tab) == (input == :bare_click)
+  tap_with(tab, input)
+  expect not is_button_down(tab)
+
+  pull(tab, 0s, 500ms)
+  wait(250ms)
+  expect caption(tab).starts_with("It spins back")
+  for next_stage in [woolly, "The glass is setting", "Tap for the next shop"] {
+    tap_with(tab, input)
+    expect not is_button_down(tab)
+    expect becomes_true(3s, () => tab.is_visible(next_stage))
+  }
+
+  tap_with(tab, input)
+  expect tab.name_of(css("canvas")) == "The window of The Jubilee Stores"
+  expect not is_button_down(tab)
+}
+
+type Ending = snap | start_again | other_shop | show_me | cathedral | other_tab
+
+test "however a bare click's hold ends, the button is up, and the next can begin a pull" {
+  set_time_limit(120s)
+  tab = open_game(rate: 4)
+  tab.click("Goosey's Bridal")
+  bare_click(tab)
+  expect is_button_down(tab)
+  match Ending.all[each(0..Ending.all.size)] {
+    // By then the dresser has got up, and walked to the second mannequin.
+    :snap => wait(8s)
+    :start_again => tab.press("r")
+    :other_shop => tab.click("Rung & Rung")
+    :show_me => {
+      tab.click("Show me")
+      tab.press("space")
+    }
+    :cathedral => {
+      tab.click("Cathedral")
+      tab.press("escape")
+    }
+    :other_tab => {
+      tab.hide()
+      tab.show()
+    }
+  }
+
+  expect not is_button_down(tab)
+  bare_click(tab)
+  wait(500ms)
+  expect is_button_down(tab)
+  bare_click(tab)
+  wait(1s)
+  expect caption(tab).contains("Too little pull")
+}
+
+test "a bare click neither ends a key's pull, nor waits for a key that's left over from one" {
+  tab = open_game(rate: 4)
+  tab.key_down("space")
+  wait(500ms)
+  bare_click(tab)
+  wait(500ms)
+  expect caption(tab) == "Hold until the arch and the ring are both green."
+  tab.press("r")
+  for _ in 0..2 {
+    bare_click(tab)
+    wait(1s)
+  }
+
+  expect caption(tab) == woolly
+}
