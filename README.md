@@ -12,6 +12,7 @@ It's written in Stet, whose pages are experimental, and has been tried only in C
 ## How to play
 
 - **The button** is Space, or a mouse or a finger anywhere on the window.
+- **A bare click,** with no key or pointer behind it, as some assistive tools send, begins a pull when the dresser is ready, and the next lets go. That hold also ends when the thread snaps, the window starts again or changes, the Cathedral opens or you leave the tab. At any other time it's a tap, and so it takes over from "Show me".
 - **The arch** over a mannequin shows your pull. White leaves wool on, green is right, and red sends the head next door. Hold on for longer still, and the thread snaps. A quick tap only takes up the slack.
 - **The ring** is the hand's reach. It's red when anything but silk is inside. With only silk, the ring that you're at is green if letting go now, from anywhere in the arch's green, would perfectly dress that mannequin and all that it goes on to spin. Otherwise it's amber and dashed, as when the silk is leaving or something else is coming. That's a promise until something goes wrong. A ring further down a row is green for any silk alone, and promises nothing.
 - **The hand** catches only the middle of a prop, so it may graze the edge of the bunting or the tuba and spare you.

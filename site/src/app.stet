@@ -42,6 +42,12 @@ fn key_up(event: KeyEvent) {
   game.let_go(:key(event.key), event.time_stamp)
 }
 
+// A pointer's own click has already counted, as it went down and up. A key's is prevented.
+fn click(event: PointerEvent) {
+  is_from_pointer = event.click_count > 0 and browser.event_of(event.handle)?.is_trusted == true
+  if not is_from_pointer and not game.is_in_cathedral { game.bare_click(event.time_stamp) }
+}
+
 view Page() {
   <main class="dark" on.keydown={page_key_down(event)} on.keyup={key_up(event)}>
     <TopBar/>
@@ -52,6 +58,7 @@ view Page() {
       on.pointermove={}
       on.pointerup={game.let_go(:pointer(event.id), event.time_stamp)}
       on.pointercancel={game.let_go(:pointer(event.id), event.time_stamp)}
+      on.click={click(event)}
       on.contextmenu.prevent={}
     >
       <div class="stage">

@@ -609,10 +609,11 @@ type Ending = snap | start_again | other_shop | show_me | cathedral | other_tab
 test "however a bare click's hold ends, the button is up, and the next can begin a pull" {
   set_time_limit(120s)
   tab = open_game(rate: 4)
-  tab.click("Goosey's Bridal")
+  ending = Ending.all[each(0..Ending.all.size)]
+  if ending == :snap { tab.click("Goosey's Bridal") }
   bare_click(tab)
   expect is_button_down(tab)
-  match Ending.all[each(0..Ending.all.size)] {
+  match ending {
     // By then the dresser has got up, and walked to the second mannequin.
     :snap => wait(8s)
     :start_again => tab.press("r")

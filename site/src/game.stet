@@ -5,7 +5,7 @@ import ./session { Session }
 import ./shops { Shop }
 import ./speaker
 
-pub type Holder = key(Text) | pointer(Int)
+pub type Holder = key(Text) | pointer(Int) | bare_click
 
 pub var session = Session(:thimble)
 
@@ -32,6 +32,20 @@ pub fn let_go(holder: Holder, at_ms: F64) {
   speaker.wake()
   @holders.swap_remove(holder)
   if @holders.is_empty() and @session.release(after_ms: at_ms - @last_frame_ms) { move_on() }
+}
+
+// A bare click has no length, so one begins a pull and the next ends it. Any other is a tap.
+pub fn bare_click(at_ms: F64) {
+  if @holders.has(:bare_click) {
+    let_go(:bare_click, at_ms)
+  } else if @session.display.dresser == :ready and not @session.is_demonstration {
+    // A key that's still down from an earlier window would keep the press from counting.
+    if not @session.button.is_held { @holders = Set<Holder>() }
+    hold(:bare_click, at_ms)
+  } else {
+    hold(:bare_click, at_ms)
+    let_go(:bare_click, at_ms)
+  }
 }
 
 // A key that's let go in another window is never reported.
@@ -61,13 +75,18 @@ pub fn enter_cathedral() {
 
 pub fn leave_cathedral() { @is_in_cathedral = false }
 
-pub fn visit(shop: Shop) { @session = Session(shop) }
+fn begin(take session: Session) {
+  @holders.swap_remove(:bare_click)
+  @session = session
+}
+
+pub fn visit(shop: Shop) { begin(Session(shop)) }
 
 pub fn start_again() { visit(@session.shop) }
 
 pub fn demonstrate() {
   speaker.wake()
-  @session = Session.demonstration(@session.shop)
+  begin(Session.demonstration(@session.shop))
 }
 
 pub fn start_clock(now_ms: F64) { @last_frame_ms = now_ms }
@@ -78,6 +97,7 @@ pub fn advance_to(now_ms: F64) {
   if @is_in_cathedral { return }
   before = copy @session
   @session.advance(elapsed_ms)
+  if @session.display.dresser is :fallen(_) { let_go(:bare_click, now_ms) }
   for noise in noises.between(before, @session) { speaker.play(noise) }
   if @session.display.is_finished()
       and not before.display.is_finished()
