@@ -656,3 +656,21 @@ test "a bare click neither ends a key's pull, nor waits for a key that's left ov
 
   expect caption(tab) == woolly
 }
+
+fn open_cathedral_of(count: Size) -> BrowserTab {
+  panels = List.filled_by(count, index => {
+    Panel { shop: :rung, outfits: [Outfit { wool_rows: index / 7, patches: index % 7 }] }
+  })
+
+  tab = open_game()
+  tab.store(:local, "cathedral", old_save_of(panels.map(panel => json.encode(panel))))
+  tab.click("Cathedral")
+  tab
+}
+
+test "the thirteenth panel's Save button gets the focus as it appears" {
+  tab = open_cathedral_of(13)
+  tab.press_in("Show older panels", "enter")
+  expect tab.count(css("figure")) == 13
+  expect tab.is_focused(css("figure:nth-child(13) button"))
+}
