@@ -674,3 +674,26 @@ test "the thirteenth panel's Save button gets the focus as it appears" {
   expect tab.count(css("figure")) == 13
   expect tab.is_focused(css("figure:nth-child(13) button"))
 }
+
+test "the focus is never dropped on the way through the cathedral, and a held key saves nothing" {
+  set_time_limit(120s)
+  count = each(12, 24, 26)
+  tab = open_cathedral_of(count)
+  expect tab.is_focused("Back to the street")
+  for shown in 12..count by 12 {
+    tab.focus("Show older panels")
+    tab.key_down("enter")
+    tab.key_repeat("enter")
+    tab.key_up("enter")
+    expect tab.count(css("figure")) == min(shown + 12, count)
+    if shown + 12 < count {
+      expect tab.is_focused("Show older panels")
+    } else {
+      expect tab.is_focused(css("figure:nth-child({shown + 1}) button"))
+    }
+  }
+
+  expect not becomes_true(1s, () => tab.downloads().size > 0)
+  tab.press_in("Back to the street", "enter")
+  expect tab.is_focused("Cathedral")
+}
