@@ -19,7 +19,7 @@ It's written in Stet, whose pages are experimental, and has been tried only in C
 - **In a row,** a spinning mannequin snags the next one's thread, winds it with the turns it has left, and lets it go.
 - **On a panel,** tap for the next shop or hold to try again. Its three candles are for a true pull, a whole dress and catching nothing else.
 
-"Show me" plays the window perfectly and hands it back, and earns no panel. R starts the window again. The Cathedral keeps your panels in this browser, and saves any of them as a picture. Windows that turn out just alike share a panel, which moves to the front and says how many times it was finished. A panel in the older kind of save counts as one finish.
+"Show me" plays the window perfectly and hands it back, and earns no panel. R starts the window again. The Cathedral keeps your panels in this browser, and saves any of them as a picture. Windows that turn out just alike share a panel, which moves to the front and says how many times it was finished. A panel in the older kind of save counts as one finish. Panels are shown twelve at a time, and the last "Show older panels" hands the focus to the first Save button that it shows.
 
 ## The rules it keeps
 

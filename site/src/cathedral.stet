@@ -17,6 +17,14 @@ const batch = 12
 pub view Cathedral(collection: Collection, on.close) {
   var shown = batch
 
+  fn show_older() {
+    first_older = @shown
+    @shown += batch
+
+    // The button goes away with the last batch, so it has to hand on the focus.
+    if @shown >= collection.panels.size { Window.focus_match(".nave button", first_older) }
+  }
+
   <dialog.Dialog class="cathedral" aria-label="The Cathedral" on.close={on.close()}>
     <header>
       <hgroup>
@@ -42,7 +50,7 @@ pub view Cathedral(collection: Collection, on.close) {
       }
     </div>
     if @shown < collection.panels.size {
-      <button on.click={@shown += batch}>"Show older panels"</button>
+      <button on.click={show_older()}>"Show older panels"</button>
     }
   </dialog.Dialog>
 }
