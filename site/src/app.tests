@@ -697,3 +697,13 @@ test "the focus is never dropped on the way through the cathedral, and a held ke
   tab.press_in("Back to the street", "enter")
   expect tab.is_focused("Cathedral")
 }
+
+test "the focus stays with its panel when another tab's repeat changes the order" {
+  tab = open_game()
+  tab.store(:local, "cathedral", old_save_of(["thimble", "rung", "twins"].map(saved_triumph)))
+  tab.click("Cathedral")
+  tab.focus("Save The Passing of the Ladder")
+  tab.store_file("panels/0", saved_triumph("thimble").bytes)
+  expect tab.texts(css("figcaption strong"))[0] == "Thimble & Daughters."
+  expect tab.is_focused("Save The Passing of the Ladder")
+}

@@ -44,8 +44,7 @@ pub view Cathedral(collection: Collection, on.close) {
     }
     <div class="nave">
       oldest = max(0, collection.panels.size - @shown)
-      for index in reverse oldest..collection.panels.size {
-        panel = collection.panels[index]
+      for panel in reverse collection.panels[oldest..] key panel {
         <Exhibit panel={panel} caption={collection.caption(panel)}/>
       }
     </div>
@@ -68,7 +67,6 @@ fn tidings(perfect_shops: Int) -> Text {
 view Exhibit(panel: Panel, caption: Str) {
   <figure>
     <canvas
-      key={panel}
       role="img"
       aria-label={panel.title()}
       on.mount={hang(element, panel)}
