@@ -54,7 +54,7 @@ The proofs are about calls that return. That nothing panics is only tested. No p
 - Proved: given the outfits, a drift melts just when its own patch of silk is being worn.
 - Tested: that the session gives it the window's outfits, and that the beams and drifts are drawn to match.
 
-The controls and the coach are only tested. No page test can press between two frames, so the time that the page gives such a press has only been tried in a real Chromium. Tests check when each noise is due, but nobody has listened to them.
+The controls and the coach are only tested. That includes bare clicks, and that the page counts a press or a release between two frames from the moment when it was made. Tests check when each noise is due, but nobody has listened to them.
 
 ## The code
 
@@ -65,6 +65,6 @@ It's all in site/src.
 | The rules, in whole numbers and fixed ticks | stage, spring, props, mannequin, outfit, display, shops, master, snow, panel, collection |
 | Real time, words and noises, as plain values | session, button, coach, noises, score |
 | The pictures, as lists of panes | art/, where frame puts a window's layers in order |
-| The browser | app, top_bar, cathedral, game, saves, screen, painter, speaker |
+| The browser | app, top_bar, cathedral, game, frames, saves, screen, painter, speaker |
 
 It uses Stet's look, icons, dialog, tooltips and shortcuts. The one button doesn't go through shortcuts, which reports a press but not its release.

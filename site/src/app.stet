@@ -3,10 +3,13 @@ import browser
 import widgets/shortcuts
 import ./cathedral { Cathedral }
 import ./coach
+import ./frames { EveryFrame, Frames, next_frame }
 import ./game
 import ./saves
 import ./screen { Screen }
 import ./top_bar { TopBar }
+
+with Frames = EveryFrame {}
 
 type Shortcut = start_again
 
@@ -16,11 +19,11 @@ var listener = shortcuts.Listener()
 
 fn animate(canvas: HTMLCanvasElement) {
   var opened: Screen? = none
-  game.start_clock(await Window.next_frame())
+  game.start_clock(await next_frame())
   loop {
     screen.refit(edit opened, canvas, game.session.shop)
     if edit opened is some(ready) { ready.draw(game.session) }
-    game.advance_to(await Window.next_frame())
+    game.advance_to(await next_frame())
   }
 }
 

@@ -1,7 +1,9 @@
 import json
 import test_tabs { BrowserTab, becomes_true, css, open_blank_tab, wait }
 import uuid
-import ./mannequin { hand_at }
+import ./display { Pull }
+import ./frames { Frames }
+import ./mannequin { Mannequin, hand_at }
 import ./outfit { Outfit }
 import ./panel { Panel }
 import ./session { Session }
@@ -248,6 +250,12 @@ test "the canvas shows the dress going on, the snow going and then a golden pane
   expect sky.r > 2 * sky.b
 }
 
+fn expect_open_hand(tab: BrowserTab, mannequin: Mannequin) {
+  hand = hand_at(mannequin.stand.x, mannequin.spring.angle())
+  color = color_at(tab, F64(hand.x), F64(hand.y))
+  expect color.r > 240 and color.g > 220 and color.b < 150
+}
+
 // Keeps `twin` in step with the page for some frames, and looks for its open hand on the canvas
 // after each. Returns how many catches those frames showed.
 fn follow_hand(tab: BrowserTab, edit twin: Session, rate: Int, frames: Int) -> Int {
@@ -258,9 +266,7 @@ fn follow_hand(tab: BrowserTab, edit twin: Session, rate: Int, frames: Int) -> I
     twin.advance(1000 / F64(rate))
     for mannequin in twin.display.mannequins {
       if mannequin.spring.phase != :spinning_back { continue }
-      hand = hand_at(mannequin.stand.x, mannequin.spring.angle())
-      color = color_at(tab, F64(hand.x), F64(hand.y))
-      expect color.r > 240 and color.g > 220 and color.b < 150
+      expect_open_hand(tab, mannequin)
       if twin.display.tick > before {
         shown += mannequin.catches.count(caught => caught.tick == twin.display.tick)
       }
@@ -706,4 +712,67 @@ test "the focus stays with its panel when another tab's repeat changes the order
   tab.store_file("panels/0", saved_triumph("thimble").bytes)
   expect tab.texts(css("figcaption strong"))[0] == "Thimble & Daughters."
   expect tab.is_focused("Save The Passing of the Ladder")
+}
+
+// Frames at 0 and `first_gap`, and then every `gap`, in milliseconds.
+type ChosenFrames { first_gap: F64, gap: F64, due: F64 = 0 }
+
+ChosenFrames is Frames {
+  fn time_of(edit self, sent_ms: F64) -> F64? {
+    if sent_ms < @due { return none }
+    next = if @due == 0 { @first_gap } else { @due + @gap }
+    replace(edit @due, next)
+  }
+}
+
+fn pull_with(tab: BrowserTab, input: Input, delay: Duration, hold: Duration) {
+  wait(delay)
+  match input {
+    :space | :enter => {
+      tab.focus(css(".pull"))
+      tab.key_down(input.name)
+    }
+    :mouse => {
+      tab.hover(css(".pull"))
+      tab.pointer_down()
+    }
+    :finger => tab.finger_down(css("canvas"), 100, 100)
+    :bare_click => bare_click(tab)
+  }
+
+  wait(hold)
+  match input {
+    :space | :enter => tab.key_up(input.name)
+    :mouse => tab.pointer_up()
+    :finger => tab.finger_up()
+    :bare_click => bare_click(tab)
+  }
+}
+
+test "a tap that begins between two frames, late in a stall, winds nothing"
+    with Frames = ChosenFrames { first_gap: 400, gap: 17 } {
+  set_time_limit(120s)
+  tab = open_game(rate: 60)
+  pull_with(tab, Input.all[each(0..Input.all.size)], 350ms, 100ms)
+  wait(50ms)
+  expect caption(tab).ends_with("Wait for your partner…")
+}
+
+test "a pull that begins and ends between two frames winds as far on any screen"
+    with Frames = ChosenFrames { first_gap: 200, gap: 200 } {
+  set_time_limit(120s)
+  (input, rate) = each((Input.space, 50), (Input.space, 5), (Input.mouse, 5), (Input.bare_click, 5))
+  Frames.first_gap = 1000 / F64(rate)
+  Frames.gap = 1000 / F64(rate)
+  tab = open_game(rate: rate)
+  pull_with(tab, input, 100ms, 1250ms)
+  wait(50ms)
+
+  // The hand has to come back just as it does from that pull, played tick by tick.
+  var model = Shop.thimble.open()
+  for tick in [84, 96, 108] {
+    model.play([Pull { press: 6, release: 81 }], last_tick: tick)
+    expect_open_hand(tab, model.mannequins[0])
+    wait(200ms)
+  }
 }
