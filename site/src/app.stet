@@ -48,7 +48,11 @@ fn key_up(event: KeyEvent) {
 // A pointer's own click has already counted, as it went down and up. A key's is prevented.
 fn click(event: PointerEvent) {
   is_from_pointer = event.click_count > 0 and browser.event_of(event.handle)?.is_trusted == true
-  if not is_from_pointer and not game.is_in_cathedral { game.bare_click(event.time_stamp) }
+  if is_from_pointer or game.is_in_cathedral { return }
+
+  // A script's click may or may not bubble, so both the button and the window listen for it.
+  event.stop_propagation()
+  game.bare_click(event.time_stamp)
 }
 
 view Page() {
@@ -78,6 +82,7 @@ view Page() {
           class="pull"
           class.held={game.is_held}
           on.keydown={hold_on_key(event, "Enter")}
+          on.click={click(event)}
         >
           (label, hint) = coach.button_words(game.session)
           <span>{label}</span>

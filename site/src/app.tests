@@ -610,6 +610,14 @@ test "every kind of press counts once at every stage, and only a bare click on a
   expect not is_button_down(tab)
 }
 
+test "a bare click on the window is one on the button" {
+  tab = open_game()
+  tab.fire_event(css("canvas"), "click")
+  expect is_button_down(tab)
+  bare_click(tab)
+  expect not is_button_down(tab)
+}
+
 type Ending = snap | start_again | other_shop | show_me | cathedral | other_tab
 
 test "however a bare click's hold ends, the button is up, and the next can begin a pull" {
