@@ -66,11 +66,7 @@ fn tidings(perfect_shops: Int) -> Text {
 
 view Exhibit(panel: Panel, caption: Str) {
   <figure>
-    <canvas
-      role="img"
-      aria-label={panel.title()}
-      on.mount={hang(element, panel)}
-    ></canvas>
+    <canvas role="img" aria-label={panel.title()} on.mount={hang(element, panel)}></canvas>
     <figcaption>
       <p><strong>"{panel.shop.sign}. "</strong>{caption}</p>
       <button

@@ -2,7 +2,9 @@
 // port, through which a test can skip some and press between two.
 
 // The time of a frame that the browser has sent, or none if it's to be skipped.
-pub port Frames { time_of(sent_ms: F64) -> F64? }
+pub port Frames {
+  time_of(sent_ms: F64) -> F64?
+}
 
 pub data EveryFrame {}
 
