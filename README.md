@@ -42,11 +42,11 @@ The proofs are about calls that return. That nothing panics is only tested. No p
 **Letting go on two greens never spoils a window that has no mistake so far.**
 - Tested, for every tick to press and every tick to let go, in the 18 seconds after which each shop repeats: the dresser's ring is green just when it has only silk and every pull in the arch's green ends perfectly. The green times are written out in site/src/shops.stet, and that test lists any that a change makes wrong.
 - Tested: that letting go changes no ring, that only amber is dashed, and that the first shop says "Let go!" just when both are green.
-- The promise is about the tick at which you let go. A slow screen may still be showing an earlier one.
+- The promise is about the tick at which you let go. The picture can be up to a frame behind that.
 
 **Every finished window becomes a panel, accidents included, with halos for the fallen.**
 - Proved: too little pull always leaves wool, and too much always costs the head once it's let go. An outfit has every accident that its mannequin caught, and no silk or prop that it didn't. Any silk that was wound on shows, to within a patch of its share of a dress. No tick forgets a catch or the dresser's fall, and the panel has every outfit and that fall. Each candle is earned just when no mannequin has its fault, and only a perfect window has three.
-- Proved: given the finishes in order, each has a panel, no panel hangs twice, the last one finished is at the front, and each finish is counted once. Reading them from storage, and showing the order and the counts, are only tested. A shop's candles are those of its best panel.
+- Proved: given the finishes in order, each has a panel, no panel hangs twice, the last one finished is at the front, and each finish is counted once. A shop's candles are those of its best panel. Reading the finishes from storage, and showing their order and counts, are only tested.
 - Tested: when the thread snaps, the count of candles, the titles and captions, and that each outfit, accident and halo is drawn on the panel. Also that the page saves the panel once, even from two tabs at the same moment, puts it first even if the clock has been set back, and keeps it through a reload, a spell of full storage, and the loss of local storage that a crash can cause.
 - Checked at run time: a saved panel is shown only if it has an outfit, with its wool and patches in range. One that can't be read stays in storage and hides no other, which is tested.
 
@@ -54,7 +54,7 @@ The proofs are about calls that return. That nothing panics is only tested. No p
 - Proved: given the outfits, a drift melts just when its own patch of silk is being worn.
 - Tested: that the session gives it the window's outfits, and that the beams and drifts are drawn to match.
 
-The controls and the coach are only tested. That includes bare clicks, and that the page counts a press or a release between two frames from the moment when it was made. Tests check when each noise is due, but nobody has listened to them.
+The controls and the coach are only tested. That includes bare clicks, and that the page counts a press or a release between two frames from the moment when it was made. No real assistive tool has been tried. Tests check when each noise is due, but nobody has listened to them.
 
 ## The code
 
