@@ -21,6 +21,28 @@ It's written in Stet, whose pages are experimental, and has been tried only in C
 
 "Show me" plays the window perfectly and hands it back, and earns no panel. R starts the window again. The Cathedral keeps your panels in this browser, and saves any of them as a picture. Windows that turn out just alike share a panel, which moves to the front and says how many times it was finished. A panel in the older kind of save counts as one finish. Panels are shown twelve at a time, and the last "Show older panels" hands the focus to the first Save button that it shows.
 
+Every panel's picture names its shop, and any day. The fallen dresser's head stays in view. The button stops saying "Hold to pull" once no pull is left, which in a row is as soon as you've let go.
+
+## Advice
+
+A **good press** is one from which holding on keeps the arch and the ring green together for at least 0.3 s. In any shop or day, the words under a spoiled window end with one sentence about the first pull that spoiled a mannequin.
+
+- If its press wasn't good, that's "You pressed 1.4 s too late.", or "early". It's measured to the nearest good press, counting none from before the dresser was ready there. A tie is early.
+- Otherwise it's "You let go 0.3 s too late.", or "early". It's measured to the nearest moment when that press gives both greens. A snap counts as letting go.
+
+Times are rounded up to a tenth, and moving the press or the release by that much mends it. A button that's already down counts as pressed when the pull begins, and a tap that only takes up the slack isn't a pull. Where a perfect window takes several pulls, the sentence begins like "On pull 2, you". Advice is no part of a panel.
+
+## The Spring Sale
+
+The Sale has Days 1 to 16, hosted by the eight shops in order, twice over. Each has its own sign and hint, and is the same on every visit. Every rule and control of the shops applies to the days.
+
+- No two windows in the game have both the same grouping of mannequins and the same kinds of prop. Every day has at least two props to avoid besides the partner, and each can be caught.
+- From Day 5, a perfect window takes at least two pulls. Four days or more mix a row with another pull, and three or more take three pulls. From Day 13, some pull's ring is never green for over 0.6 s at a time.
+- Until something goes wrong, every pull's good presses come in stretches of 0.5 s or more, at least every 9 s. A day's first stretch begins 1 to 4 s in.
+- Days 1 to 3 are open from the start, and each different day that you dress perfectly opens one more. "Spring Sale" lists the days with their best candles.
+- A tap on a day's panel goes to the next day or, if that's shut, to the first day that isn't yet perfect. After the street's last shop comes the Cathedral, then Day 1. After Day 16 comes the Cathedral, then the first shop.
+- A day shares no panel or candle with its shop or another day. The Cathedral's heading counts perfect shops and perfect days.
+
 ## The rules it keeps
 
 The proofs are about calls that return. That nothing panics is only tested. No proof covers a picture or the browser: most picture tests read the list of panes that the screen paints, and a few read the canvas itself.
