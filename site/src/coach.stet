@@ -37,7 +37,8 @@ fn is_perfect_after(take display: Display, pull: Pull) -> Bool {
 // What the one button does just now, and a hint to go with it.
 pub fn button_words(session: Session) -> (Str, Str) {
   if session.is_demonstration { return ("Watch the button", "or tap to take over") }
-  if not session.is_frozen() { return ("Hold to pull", "Space, mouse or finger") }
+  if session.display.has_pull_left() { return ("Hold to pull", "Space, mouse or finger") }
+  if not session.is_frozen() { return ("No pull is left", "Wait for the panel") }
   if not session.has_panel_set() { return ("The glass is setting", "Hold to try again") }
   is_last = session.shop.next() is none
   (if is_last { "Tap for the cathedral" } else { "Tap for the next shop" }, "or hold to try again")

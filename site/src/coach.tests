@@ -64,3 +64,22 @@ test "on every frame after a window is finished, the button does just what it sa
 
   expect button_words(session).1 == "or hold to try again"
 }
+
+test "the button says to pull for just as long as there's a pull to come" {
+  set_time_limit(120s)
+
+  // The shortest of these holds only just winds anything, and the longest snaps the thread.
+  (shop, hold) = (Shop.all[each(0..Shop.all.size)], each(13, 20, 170, 400))
+  var session = Session(shop), labels = List<Text>(), frames_with_work = 0
+  while not session.has_panel_set() {
+    if session.display.dresser == :ready { session.press() }
+    if session.display.dresser == :pulling(hold) { _ = session.release() }
+    labels.push(button_words(session).0)
+    if session.display.dresser is :pulling(_) { frames_with_work = labels.size }
+    wait_frames(edit session, 1)
+  }
+
+  for frame, label in labels {
+    expect (label == "Hold to pull") == (frame < frames_with_work)
+  }
+}

@@ -47,6 +47,11 @@ pub fn Display.new(stands: [Stand], props: [Prop]) -> Display {
 
 pub fn Display.is_finished(self) -> Bool { @dresser == :finished }
 
+// Even the shortest pull runs down the whole of its row, so only the first of each row counts.
+pub fn Display.has_pull_left(self) -> Bool {
+  @mannequins.any(mannequin => mannequin.stand.needs_pull() and not mannequin.spring.is_released())
+}
+
 pub fn Display.outfits(self) -> List<Outfit> {
   @mannequins.map(mannequin => Outfit.worn_by(mannequin))
 }

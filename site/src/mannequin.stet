@@ -24,6 +24,8 @@ pub fn Chance.is_open(self, tick: Int) -> Bool { @from <= tick.floor_mod(@lap) <
 // its neighbor spins has no `chance` of its own.
 pub data Stand { x: Int, wool: Int, limit: Int, chance: Chance? = none } where 720 <= wool <= limit
 
+pub fn Stand.needs_pull(self) -> Bool { @chance is not none }
+
 // `angle` is where the hand was, and so also how far the prop will be wound on.
 pub data Catch { prop: Prop, tick: Int, angle: Int }
 
