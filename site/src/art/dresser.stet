@@ -21,8 +21,14 @@ pub fn dresser(display: Display) -> Glass {
   people.person(:dresser, pose(display)).scaled(size).turned(lean(display)).at(feet(display))
 }
 
-// The heels slide forward as the dresser leans back.
-fn feet(display: Display) -> Spot { (F64(display.dresser_x) - lean(display) * 1.5, ground) }
+// Any further left than this, the window's frame would cover some of the head or its bun.
+const leftmost_head = F64(stage.left_edge) + 54
+
+// The heels slide forward as the dresser leans back, and further if the head needs the room.
+fn feet(display: Display) -> Spot {
+  head_behind = size * people.head_place.1 * sine(lean(display))
+  (max(F64(display.dresser_x) - lean(display) * 1.5, leftmost_head + head_behind), ground)
+}
 
 fn effort(display: Display) -> F64 {
   mannequin = display.mannequins[display.current]

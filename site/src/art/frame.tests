@@ -3,6 +3,7 @@ import ../mannequin { Catch, Mannequin, hand_at }
 import ../master
 import ../outfit { Outfit }
 import ../shops { Shop }
+import ./dresser
 import ./dummy { Posture }
 import ./gauge { gauge }
 import ./goods
@@ -139,4 +140,20 @@ test "at the end, every accident hangs on its mannequin and every lost head is n
   }
 
   expect worn.size == shop.open().props.count(prop => prop.kind.is_accident())
+}
+
+test "the frame hides none of the dresser's head, from the snap until it's on the floor" {
+  shop = Shop.all[each(0..Shop.all.size)]
+  facade = shopfront.facade(shop)
+  var display = shop.open()
+  while not display.has_dresser_fallen { display.step(true) }
+  for _ in 0..12 {
+    // The head's outline is that of the bun, the hair and the face, which are painted in turn.
+    pieces = dresser.dresser(display).pieces
+    bun = pieces.find_where(piece => piece.tint == tints.coral.darker(14)) else panic("no hair")
+    head = pieces[bun..bun + 3]
+    expect head[2].tint == tints.skin
+    expect head.all(piece => piece.outline.all(spot => pieces_near(facade, spot, 0).is_empty()))
+    display.step(true)
+  }
 }

@@ -36,7 +36,7 @@ fn Role.costume(self) -> Costume {
   Costume { coat, trim, hose, hair, complexion }
 }
 
-const head_place: Spot = (2, -254)
+pub const head_place: Spot = (2, -254)
 
 pub fn person(role: Role, pose: Pose) -> Glass {
   costume = role.costume()
