@@ -35,6 +35,7 @@ pub fn shrine(panel: Panel) -> Glass {
   }
 
   glass.add(shopfront.jeweled_border(arch))
+  glass.add(shopfront.scroll(panel.shop.sign, 250, 32).at((middle, 30)))
   glass.add(altar(panel))
   glass
 }
@@ -61,7 +62,7 @@ table heaven_tint(candles: Int) -> Tint {
 }
 
 fn heavens(panel: Panel) -> Glass {
-  sun: Spot = (middle, 108)
+  sun: Spot = (middle, 122)
   var glass = shopfront.radiance(sun, heaven_tint(panel.candles()), rings: 9)
   glass.add(seasons.sun(F64(panel.percent_thawed()) / 100, 0).scaled(0.8).at(sun))
   glass

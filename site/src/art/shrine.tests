@@ -83,3 +83,17 @@ test "each mannequin on a panel wears its own outfit" {
     expect has_second_patch == (outfits[index].patches > 1)
   }
 }
+
+// The words that have nothing painted over their middle.
+fn words_in_view(glass: Glass) -> List<Text> {
+  glass.pieces.filter_map(piece => {
+    :lettering(words, _) = piece.finish else return none
+    (low, high) = bounds(piece.outline)
+    if pieces_near(glass, between(low, high, 0.5), 12).last() == piece { some(words) } else { none }
+  })
+}
+
+test "like failures can be told apart, since each picture names its shop" {
+  shop = Shop.all[each(0..Shop.all.size)]
+  expect words_in_view(shrine(Panel { shop, outfits: [wearing([:partner])] })).has(shop.sign)
+}
