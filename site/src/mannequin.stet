@@ -15,10 +15,13 @@ const thread_length = 110
 pub const head_flight_ticks = 60
 
 // The ticks of each lap at which only silk is in reach, and letting go anywhere from `wool` to
-// `limit` perfectly dresses the mannequin and every one that it goes on to spin.
+// `limit` perfectly dresses the mannequin and every one that it goes on to spin. They may run on
+// into the next lap.
 pub data Chance { from: Int, until: Int, lap: Lap = usual_lap }
 
-pub fn Chance.is_open(self, tick: Int) -> Bool { @from <= tick.floor_mod(@lap) < @until }
+pub fn Chance.length(self) -> Int { @until - @from }
+
+pub fn Chance.is_open(self, tick: Int) -> Bool { (tick - @from).floor_mod(@lap) < @length() }
 
 // The woollens are gone after `wool` degrees, and the head comes off beyond `limit`. A stand that
 // its neighbor spins has no `chance` of its own.
