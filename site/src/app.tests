@@ -68,7 +68,8 @@ test "letting go too soon winds on the partner, and a hold tries again" {
   tab = open_game()
   pull(tab, 1300ms, 2400ms)
   wait_for_panel(tab)
-  expect caption(tab) == "You wound on your partner. Still, the snow has melted."
+  expect caption(tab)
+    == "You wound on your partner. Still, the snow has melted. You pressed 0.2 s too early."
   pull(tab, 0s, 1s)
   expect tab.is_visible("Hold to pull")
   expect tab.name_of(css(".stage canvas")) == "The window of Thimble & Daughters"
@@ -348,7 +349,7 @@ test "a late pull gets an amber ring and no call to let go, and still misses the
   wait(100ms)
   tab.key_up("space")
   wait(2s)
-  expect caption(tab) == "No silk went on."
+  expect caption(tab) == "No silk went on. You let go 0.3 s too late."
 }
 
 test "a second try gets a panel of its own, on the canvas and in the cathedral" {
@@ -360,7 +361,7 @@ test "a second try gets a panel of its own, on the canvas and in the cathedral" 
   pull(tab, 3500ms, 5s)
   wait_for_panel(tab)
   expect caption(tab)
-    == "The thread snapped. Too much pull: 1 head went next door. No silk went on."
+    == "The thread snapped. Too much pull: 1 head went next door. No silk went on. You pressed 0.2 s too late."
   crimson = color_at(tab, 430, 280)
   expect crimson.r > crimson.b > crimson.g
   tab.click("Cathedral")
@@ -492,6 +493,9 @@ fn words_in_cathedral(tab: BrowserTab) -> List<Text> {
 
 const woolly = "Too little pull: there's wool left. No silk went on."
 
+// The words under the first shop, after a short pull that began at once.
+const hasty = "{woolly} You pressed 1.5 s too early."
+
 test "a window that turns out like an earlier one brings its panel to the front, with a count" {
   tab = open_game(rate: 4)
   for shop in [Shop.thimble, :rung, :thimble] {
@@ -599,7 +603,7 @@ test "every kind of press counts once at every stage, and only a bare click on a
   pull(tab, 0s, 500ms)
   wait(250ms)
   expect caption(tab).starts_with("It spins back")
-  for next_stage in [woolly, "The glass is setting", "Tap for the next shop"] {
+  for next_stage in [hasty, "The glass is setting", "Tap for the next shop"] {
     tap_with(tab, input)
     expect not is_button_down(tab)
     expect becomes_true(3s, () => tab.is_visible(next_stage))
@@ -668,7 +672,7 @@ test "a bare click neither ends a key's pull, nor waits for a key that's left ov
     wait(1s)
   }
 
-  expect caption(tab) == woolly
+  expect caption(tab) == hasty
 }
 
 fn open_cathedral_of(count: Size) -> BrowserTab {
@@ -783,4 +787,21 @@ test "a pull that begins and ends between two frames winds as far on any screen"
     expect_open_hand(tab, model.mannequins[0])
     wait(200ms)
   }
+}
+
+test "three ways to miss the silk each get their own advice, and share a panel that has none" {
+  set_time_limit(120s)
+  tab = open_game()
+  for (delay, hold, advice) in [
+    (5000ms, 2500ms, "You pressed 1.4 s too late."),
+    (8000ms, 2500ms, "You pressed 2.5 s too early."),
+    (3400ms, 2600ms, "You let go 0.3 s too late."),
+  ] {
+    tab.press("r")
+    pull(tab, delay, hold)
+    wait(2s)
+    expect caption(tab) == "No silk went on. {advice}"
+  }
+
+  expect words_in_cathedral(tab)[1..] == ["Thimble & Daughters. No silk went on. Finished 3 times."]
 }

@@ -1,4 +1,5 @@
 // The words under the window. In the first shop they talk the player through it, by playing ahead.
+import ./advice { advice }
 import ./display { Display, Pull }
 import ./session { Session }
 
@@ -11,7 +12,11 @@ const good_hold = 150
 pub fn caption(session: Session) -> Text {
   display = session.display
   if session.is_demonstration { return "The master dresser is showing how it's done." }
-  if display.is_finished() { return session.panel().account() }
+  if display.is_finished() {
+    account = session.panel().account()
+    return if advice(display) is some(sentence) { "{account} {sentence}" } else { account }
+  }
+
   if session.shop == :thimble { lesson(display) } else { session.shop.advice }
 }
 

@@ -16,6 +16,9 @@ const standing_distance = 165
 
 pub type Dresser = ready | pulling(ticks: Int) | watching | fallen(tick: Int) | walking | finished
 
+// A pull that has been made on the mannequin at `index`, where the dresser was ready at `ready_at`.
+pub data PastPull { index: Int, ready_at: Int, pull: Pull }
+
 pub type Display {
   pub readonly mannequins: List<Mannequin>,
   pub readonly props: List<Prop>,
@@ -25,6 +28,10 @@ pub type Display {
   pub readonly has_dresser_fallen: Bool = false,
   // The mannequin whose thread the dresser has, or is walking to.
   pub readonly current: Int = 0,
+  // The tick at which the dresser last got to a mannequin.
+  ready_at: Int = 0,
+  // A tap that only takes up the slack isn't one of these.
+  pub readonly past_pulls: List<PastPull> = [],
 }
   // No window is finished until each mannequin has spun back as far as it was wound.
   claim if @dresser == :finished {
@@ -174,7 +181,7 @@ pub fn Display.step(edit self, is_held: Bool) {
 fn Display.move_dresser(edit self, is_held: Bool) {
   match @dresser {
     :ready => if is_held { @dresser = :pulling(1) }
-    :pulling(ticks) => if is_held { @pull(ticks + 1) } else { @let_go() }
+    :pulling(ticks) => if is_held { @pull(ticks + 1) } else { @let_go(ticks) }
     :watching | :fallen(_) => @look_for_work()
     :walking => @walk()
     :finished => return
@@ -185,23 +192,39 @@ fn Display.pull(edit self, ticks: Int) {
   @dresser = :pulling(ticks)
   if ticks <= slack_ticks { return }
   edit mannequin = @mannequins[@current]
-  mannequin.wind(winding_speed(mannequin))
+  mannequin.wind(winding_speed(mannequin.stand, mannequin.spring.wound))
   if mannequin.spring.wound >= mannequin.stand.limit + snap_margin {
     mannequin.release(@tick)
     @dresser = :fallen(@tick)
     @has_dresser_fallen = true
+    @remember_pull(ticks, @tick)
   }
 }
 
 // The spring stiffens as the wool runs out, which gives the player time to let go.
-fn winding_speed(mannequin: Mannequin) -> Int {
-  max(5, 17 - 11 * mannequin.spring.wound / mannequin.stand.wool)
+fn winding_speed(stand: Stand, wound: Int) -> Int { max(5, 17 - 11 * wound / stand.wool) }
+
+// The shortest hold that winds a stand this far, in ticks.
+pub fn hold_to_wind(stand: Stand, degrees: Int) -> Int {
+  var ticks = slack_ticks, wound = 0
+  while wound < degrees {
+    wound += winding_speed(stand, wound)
+    ticks += 1
+  }
+
+  ticks
 }
 
-fn Display.let_go(edit self) {
+fn Display.let_go(edit self, ticks: Int) {
   edit mannequin = @mannequins[@current]
   mannequin.release(@tick)
   @dresser = if mannequin.spring.is_released() { :watching } else { :ready }
+  if @dresser == :watching { @remember_pull(ticks, @tick - 1) }
+}
+
+fn Display.remember_pull(edit self, ticks: Int, release: Int) {
+  pull = Pull { press: release - ticks, release }
+  @past_pulls.push(PastPull { index: @current, ready_at: @ready_at, pull })
 }
 
 fn Display.look_for_work(edit self) {
@@ -217,7 +240,9 @@ fn Display.look_for_work(edit self) {
 fn Display.walk(edit self) {
   goal = @mannequins[@current].stand.x - standing_distance
   @dresser_x = min(@dresser_x + walking_speed, goal)
-  if @dresser_x == goal { @dresser = :ready }
+  if @dresser_x < goal { return }
+  @dresser = :ready
+  @ready_at = @tick
 }
 
 // A mannequin that has snagged its neighbor's thread winds that neighbor, degree for degree, and
