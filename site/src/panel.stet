@@ -115,6 +115,8 @@ table passion(accident: Kind) -> Str {
   :cake     => "The Last Dessert"
   :goose    => "The Visitation of the Goose"
   :tuba     => "The Sounding of the Last Tuba"
+  :cat      => "The Assumption of the Cat"
+  :beehive  => "The Plague of Bees"
   else      => "The Fall of the Good Chandelier"
 }
 

@@ -1,4 +1,5 @@
 import ./display { Pull }
+import ./score
 
 const perfect = Outfit { wool_rows: 0, patches: 6 }
 
@@ -62,4 +63,12 @@ test "silk that's caught with half a turn to go is on the panel" {
     == [(:partner, 889), (:silk, 189)]
   expect Panel.of(:pomfret, display).account()
     == "You wound on your partner. The silk melted 16% of the snow."
+}
+
+test "every accident has a title and a noise of its own" {
+  kinds = Kind.all.filter(kind => kind.is_accident())
+  titles = kinds.map(kind => verdict([Outfit { ..perfect, accidents: [kind] }]).1)
+  noises = kinds.map(kind => score.tones(:caught(kind)))
+  expect Set.of(titles).size == kinds.size
+  expect noises.all(tones => not tones.is_empty() and noises.count(other => other == tones) == 1)
 }

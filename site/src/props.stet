@@ -15,6 +15,8 @@ pub table Kind | label: Str               | half_width: u8 | half_height: u8 {
   goose        | "the goose"              | 24             | 9
   tuba         | "the tuba"               | 24             | 16
   chandelier   | "the chandelier"         | 44             | 6
+  cat          | "the cat"                | 26             | 10
+  beehive      | "the beehive"            | 24             | 14
 }
 
 Kind is Json

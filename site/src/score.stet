@@ -63,6 +63,13 @@ fn catching(kind: Kind) -> List<Tone> {
       tone(:reed, note(-24), 1.4, volume: 0.3, bend: 0.7, delay: 0.3),
     ]
     :chandelier => clatter(36, 3000, :bell, 1.5) + thump(0.3)
+    // A yowl, and then each balloon bursts.
+    :cat => [tone(:reed, 520, 0.25, bend: 1.8), tone(:organ, 940, 0.7, bend: 0.5, delay: 0.15)]
+      + [0.5, 0.7, 1.0].map(delay => tone(:pluck, 900, 0.05, volume: 0.4, bend: 0.2, delay: delay))
+    // Pitches this close beat against each other, which makes the buzz.
+    :beehive => thump(0) + List.filled_by(8, bee => {
+      tone(:reed, 200 + 7 * F64(bee), 0.9, volume: 0.07, bend: 1.3, delay: 0.12 * F64(bee))
+    })
   }
 }
 

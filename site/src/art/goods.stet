@@ -4,8 +4,8 @@ import ../props { Kind }
 import ../stage
 import ./glass { Glass }
 import ./people { Pose }
-import ./shapes { Spot, arc, box, curve, disc, leaf, limb, oval, sine, star }
-import ./tints
+import ./shapes { Spot, arc, box, curve, disc, leaf, limb, oval, polar, sine, star }
+import ./tints { Tint }
 
 // Where the feet are, of someone whose chest is on the origin.
 pub const ground: Spot = (0, F64(stage.floor - stage.hand_level))
@@ -25,6 +25,8 @@ pub fn picture(kind: Kind, tick: Int) -> Glass {
     :goose => goose(tick)
     :tuba => tuba()
     :chandelier => chandelier(tick)
+    :cat => cat(tick)
+    :beehive => beehive(tick)
   }
 }
 
@@ -143,6 +145,78 @@ fn chandelier(tick: Int) -> Glass {
 
   glass.pane(limb((-44, 0), (44, 0), 7, 7), tints.gold)
   for x in [-26.0, 0.0, 26.0] { glass.pane(disc((x, 0), 5), tints.ruby) }
+  glass
+}
+
+pub const cat_head: Spot = (38, -10)
+
+// The shop's cat, who has got into the Sale's balloons.
+fn cat(tick: Int) -> Glass {
+  fur = tints.coral
+  var glass = Glass()
+  for index, tint in [tints.ruby, tints.lilac, tints.ivory] {
+    balloon =
+      polar((0, -12), 62, [246.0, 294.0, 270.0][index] + 5 * sine(F64(tick * 4 + index * 90)))
+    glass.line([(0, -12), balloon], 1.6, tint: tints.ivory)
+    glass.pane(oval(balloon, 16, 20), tint)
+  }
+
+  glass.cord(curve((-30, -2), (-56, 2), (-48 + 6 * sine(F64(tick) * 9), -30)), 6, fur)
+  for index, x in [-24.0, 22.0, -13.0, 11.0] {
+    paw = (x + 8 * sine(F64(tick * 12 + index * 90)), 36.0)
+    glass.pane(limb((x, 6), paw, 6, 5), if index < 2 { fur.darker(10) } else { fur })
+  }
+
+  glass.pane(oval((0, 0), 36, 17), fur)
+  for x in [-20.0, -8.0, 4.0, 16.0] {
+    glass.paint([(x - 4, -13), (x + 4, -13), (x, 4)], fur.darker(28))
+  }
+
+  glass.add(cat_face(fur).at(cat_head))
+  glass
+}
+
+fn cat_face(fur: Tint) -> Glass {
+  var glass = Glass()
+  for side in [-1.0, 1.0] {
+    glass.pane([(side * 2, -12), (side * 15, -27), (side * 17, -4)], fur)
+  }
+
+  glass.pane(oval((0, 0), 18, 16), fur.lighter(8))
+  for side in [-1.0, 1.0] {
+    glass.pane(disc((side * 7, -3), 5), tints.ivory)
+    glass.paint(oval((side * 7, -3), 1.5, 3.5), tints.lead)
+    for droop in [3.0, 11.0] {
+      glass.line([(side * 8, 7), (side * 27, droop)], 1.2, tint: tints.ivory)
+    }
+  }
+
+  glass.paint([(-3, 4), (3, 4), (0, 9)], tints.lead)
+  glass
+}
+
+// A straw skep, which hangs from its top.
+fn beehive(tick: Int) -> Glass {
+  var glass = Glass()
+  for coil, half in [4.0, 17.0, 25.0, 28.0, 28.0, 26.0] {
+    y = F64(coil) * 12 - 46
+    glass.pane(limb((-half, y), (half, y), 7, 7), tints.gold.darker(F64(coil % 2) * 14))
+  }
+
+  glass.paint(arc((0, 20), 10, 180, 360), tints.lead)
+  for index in 0..4 {
+    heading = F64(tick * 5 + index * 90)
+    glass.add(bee().turned(heading + 90).at(polar((0, -30), 36, heading)))
+  }
+
+  glass
+}
+
+fn bee() -> Glass {
+  var glass = Glass()
+  glass.pane(oval((-1, -7), 4, 6), tints.snow)
+  glass.pane(oval((0, 0), 9, 6), tints.gold.lighter(8))
+  for x in [-3.0, 2.0] { glass.line([(x, -5), (x, 5)], 2.2) }
   glass
 }
 

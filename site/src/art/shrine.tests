@@ -14,8 +14,8 @@ fn halos(outfits: [Outfit], has_dresser_fallen: Bool = false) -> Int {
 fn wearing(accidents: [Kind]) -> Outfit { Outfit { ..perfect, accidents } }
 
 test "each of the fallen has a halo, and nobody else does" {
-  expect halos([perfect, wearing([:bunting, :chandelier])]) == 0
-  expect halos([wearing([each(Kind.partner, :trousers, :ladder, :cake, :tuba, :goose)])]) == 1
+  expect halos([perfect, wearing([:bunting, :chandelier, :beehive])]) == 0
+  expect halos([wearing([each(Kind.partner, :trousers, :ladder, :cake, :tuba, :goose, :cat)])]) == 1
   headless = Outfit { ..perfect, has_head: false }
   expect halos([headless, headless, wearing([:partner])], has_dresser_fallen: true) == 4
 }
@@ -65,7 +65,7 @@ test "each of the fallen has a halo in view, even on a shop's most crowded panel
   size = shop.open().mannequins.size
   var outfits = List.filled(size, Outfit { ..perfect, has_head: false })
   outfits[each(0..size)].accidents = hazards(shop)
-  fallen = 1 + size + hazards(shop).count(kind => kind is not :bunting | :chandelier)
+  fallen = 1 + size + hazards(shop).count(kind => kind is not :bunting | :chandelier | :beehive)
   seen = halos_in_view(shrine(Panel { shop, outfits, has_dresser_fallen: true }))
   expect seen == fallen
 }

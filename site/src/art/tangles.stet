@@ -19,6 +19,8 @@ fn hang(kind: Kind) -> Hang {
     :goose => Hang { place: (30, -134), tilt: 14 }
     :tuba => Hang { place: (-36, -140), tilt: -58 }
     :chandelier => Hang { place: (0, -74), tilt: -7, size: 1.5 }
+    :cat => Hang { place: (-52, -96), tilt: -24 }
+    :beehive => Hang { place: (52, -226), tilt: 24, size: 0.9 }
     :silk | :remnant | :thread => Hang { place: (0, -200), tilt: 0 }
   }
 }
@@ -43,6 +45,7 @@ pub fn enshrined(kind: Kind) -> Glass {
   Hang { place, tilt, size } = hang(kind)
   var glass = Glass()
   if kind == :goose { glass.add(faces.halo().scaled(0.55).at(goods.goose_head)) }
+  if kind == :cat { glass.add(faces.halo().scaled(0.72).at(goods.cat_head)) }
   martyr = Pose { ..people.praying, stride: 70, has_halo: true }
   glass.add(if kind == :partner { goods.partner(martyr) } else { goods.picture(kind, 12) })
   bound(glass).scaled(size).turned(tilt).at(place)
