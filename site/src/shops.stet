@@ -51,9 +51,9 @@ fn Shop.stands(self) -> List<Stand> {
 }
 
 // A few degrees are lost at each snag, so those further down a row have a little less wool.
-fn row(places: [Int], chance: Chance) -> List<Stand> {
-  [Stand { x: places[0], wool: 1440, limit: 1760, chance }]
-    + places[1..].map(x => Stand { x, wool: 1400, limit: 1760 })
+pub fn row(places: [Int], chance: Chance, wool: Int = 1440, limit: Int = 1760) -> List<Stand> {
+  [Stand { x: places[0], wool, limit, chance }]
+    + places[1..].map(x => Stand { x, wool: wool - 40, limit })
 }
 
 fn Shop.props(self) -> List<Prop> {
@@ -77,10 +77,10 @@ fn Shop.props(self) -> List<Prop> {
   }
 }
 
-type Heading = left | right
+pub type Heading = left | right
 
 // A crossing starts and ends out of sight. `ahead` shifts it along, for props that go together.
-fn crossing(
+pub fn crossing(
   kind: Kind,
   heading: Heading,
   lap: Lap = usual_lap,
@@ -98,9 +98,20 @@ fn crossing(
 // The gap between the partner and the silk that streams out behind.
 pub const silk_gap = 44
 
-fn carried(silk: Kind, heading: Heading) -> List<Prop> {
+pub fn carried(
+  silk: Kind,
+  heading: Heading,
+  lap: Lap = usual_lap,
+  head_start: Int = 0,
+) -> List<Prop> {
   [
-    crossing(silk, heading, ahead: 120 - silk_gap - Int(silk.half_width)),
-    crossing(:partner, heading, ahead: 120),
+    crossing(
+      silk,
+      heading,
+      lap: lap,
+      head_start: head_start,
+      ahead: 120 - silk_gap - Int(silk.half_width),
+    ),
+    crossing(:partner, heading, lap: lap, head_start: head_start, ahead: 120),
   ]
 }

@@ -1,0 +1,71 @@
+import ./props { Kind }
+
+// Plays a window to its end, with holds of one length, of which the first begins at `press`.
+fn played(take display: Display, press: Int, hold: Int) -> Display {
+  while not display.is_finished() {
+    display.step(display.tick >= press and display.dresser != :pulling(hold))
+  }
+
+  display
+}
+
+// How many mannequins each pull spins.
+fn grouping(display: Display) -> List<Int> {
+  firsts = played(display, 0, 150).past_pulls.map(past => past.index) + [display.mannequins.size]
+  List.filled_by(firsts.size - 1, pull => firsts[pull + 1] - firsts[pull])
+}
+
+fn kinds_in(display: Display) -> List<Kind> {
+  Kind.all.filter(kind => kind.is_accident() and display.props.any(prop => prop.kind == kind))
+}
+
+test "the eight shops host the days in order, twice over" {
+  expect Day.all.map(day => day.host()) == Shop.all[..] + Shop.all
+  expect (Day.first.number(), Day.sixteenth.number()) == (1, 16)
+}
+
+test "no two windows have the same sign, or the same hint" {
+  expect Set.of(Day.all.map(day => day.sign) + Shop.all.map(shop => shop.sign)).size == 24
+  expect Set.of(Day.all.map(day => day.hint) + Shop.all.map(shop => shop.advice)).size == 24
+}
+
+test "no two windows have both the same grouping and the same kinds of prop" {
+  windows = Shop.all.map(shop => shop.open()) + Day.all.map(day => day.open())
+  expect Set.of(windows.map(window => (grouping(window).sorted(), kinds_in(window)))).size == 24
+}
+
+test "every day has two props to avoid besides the partner, and each can be caught" {
+  window = Day.all[each(0..Day.all.size)].open()
+  var missing = kinds_in(window)
+  expect missing.count(kind => kind != :partner) >= 2
+  for press in 0..540 by 10 {
+    outfits = played(window, press, 150).outfits()
+    missing.retain(kind => outfits.all(outfit => not outfit.accidents.has(kind)))
+  }
+
+  expect missing == []
+}
+
+test "from Day 5 it takes two pulls or more, often with a row, and sometimes three" {
+  groupings = Day.all.map(day => grouping(day.open()))
+  expect groupings[4..].all(rows => rows.size >= 2)
+  expect groupings.count(rows => rows.size >= 2 and rows.any(size => size >= 2)) >= 4
+  expect groupings.count(rows => rows.size == 3) >= 3
+}
+
+fn longest_green(take display: Display, stand: Stand) -> Int {
+  var longest = 0, ticks = 0
+  for _ in 0..2160 {
+    display.step(false)
+    ticks = if display.ring(stand) == :green { ticks + 1 } else { 0 }
+    longest = max(longest, ticks)
+  }
+
+  longest
+}
+
+test "from Day 13, some pull's ring is never green for over 0.6 s at a time" {
+  window = Day.all[each(12..16)].open()
+  stands = played(window, 0, 150).past_pulls.map(past => window.mannequins[past.index].stand)
+  expect stands.any(stand => longest_green(window, stand) <= 36)
+}
