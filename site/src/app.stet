@@ -21,7 +21,7 @@ fn animate(canvas: HTMLCanvasElement) {
   var opened: Screen? = none
   game.start_clock(await next_frame())
   loop {
-    screen.refit(edit opened, canvas, game.session.shop)
+    screen.refit(edit opened, canvas, game.session.venue)
     if edit opened is some(ready) { ready.draw(game.session) }
     game.advance_to(await next_frame())
   }
@@ -71,7 +71,7 @@ view Page() {
       <div class="stage">
         <canvas
           role="img"
-          aria-label="The window of {game.session.shop.sign}"
+          aria-label="The window of {game.session.venue.sign()}"
           on.mount={await animate(element)}
         ></canvas>
       </div>

@@ -283,7 +283,7 @@ test "a slow canvas paints the hand at every catch down a row" {
   tab = open_game(rate: rate)
   tab.click("The Grand Emporium")
   tab.key_down("space")
-  var twin = Session(:emporium)
+  var twin = Session(:shop(:emporium))
   twin.press()
   shown = follow_hand(tab, edit twin, rate, 15 * rate)
   expect twin.display.is_finished() and shown > 3
@@ -295,7 +295,7 @@ test "a fast canvas paints every tick of the spin back" {
   tab = open_game(rate: 50)
   tab.click("Castor & Pollux")
   tab.key_down("space")
-  var twin = Session(:twins)
+  var twin = Session(:shop(:twins))
   twin.press()
   expect follow_hand(tab, edit twin, 50, 30) == 0
   tab.key_up("space")

@@ -1,12 +1,12 @@
 // A slow model of good presses, which finds them by holding the button and watching the window.
 import ./display { Display }
 import ./master
-import ./shops { Shop }
+import ./venues { Venue, all_venues }
 
 // The window as the dresser is ready for each pull, when the master has made those before it.
-pub fn before_each_pull(shop: Shop) -> List<Display> {
-  var display = shop.open(), found = List<Display>()
-  for pull in master.pulls_for(shop) {
+pub fn before_each_pull(venue: Venue) -> List<Display> {
+  var display = venue.open(), found = List<Display>()
+  for pull in master.pulls_for(venue) {
     found.push(display)
     display.play([pull], last_tick: pull.release)
     while display.dresser is not :ready | :finished { display.step(false) }

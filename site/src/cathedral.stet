@@ -68,7 +68,7 @@ view Exhibit(panel: Panel, caption: Str) {
   <figure>
     <canvas role="img" aria-label={panel.title()} on.mount={hang(element, panel)}></canvas>
     <figcaption>
-      <p><strong>"{panel.shop.sign}. "</strong>{caption}</p>
+      <p><strong>"{panel.venue().name()}. "</strong>{caption}</p>
       <button
         class="ghost small"
         aria-label="Save {panel.title()}"

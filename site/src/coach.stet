@@ -17,7 +17,7 @@ pub fn caption(session: Session) -> Text {
     return if advice(display) is some(sentence) { "{account} {sentence}" } else { account }
   }
 
-  if session.shop == :thimble { lesson(display) } else { session.shop.advice }
+  if session.venue == :shop(:thimble) { lesson(display) } else { session.venue.hint() }
 }
 
 fn lesson(display: Display) -> Str {
@@ -45,6 +45,6 @@ pub fn button_words(session: Session) -> (Str, Str) {
   if session.display.has_pull_left() { return ("Hold to pull", "Space, mouse or finger") }
   if not session.is_frozen() { return ("No pull is left", "Wait for the panel") }
   if not session.has_panel_set() { return ("The glass is setting", "Hold to try again") }
-  is_last = session.shop.next() is none
+  is_last = session.venue.host().next() is none
   (if is_last { "Tap for the cathedral" } else { "Tap for the next shop" }, "or hold to try again")
 }

@@ -1,4 +1,5 @@
-import ./shops { Shop }
+import ./sale { Day }
+import ./venues { Venue, all_venues }
 
 fn obey(edit session: Session, words: Str, slowness: Int) {
   while caption(session) != words {
@@ -10,7 +11,7 @@ fn obey(edit session: Session, words: Str, slowness: Int) {
 }
 
 test "doing as the coach says dresses the window, even half a second late" {
-  var session = Session(:thimble)
+  var session = Session(:shop(:thimble))
   obey(edit session, "Now! Press, and keep holding.", each(0, 15, 30))
   session.press()
   obey(edit session, "Let go!", each(0, 15, 30))
@@ -19,7 +20,7 @@ test "doing as the coach says dresses the window, even half a second late" {
 }
 
 test "the coach warns of the head as soon as the pull has gone too far" {
-  var session = Session(:thimble)
+  var session = Session(:shop(:thimble))
   session.press()
   obey(edit session, "Too far! Mind the head!", 0)
   expect 1520 < session.display.mannequins[0].spring.wound <= 1525
@@ -29,8 +30,8 @@ fn wait_frames(edit session: Session, frames: Int) {
   for _ in 0..frames { session.advance(1000.0 / 60) }
 }
 
-fn just_finished(shop: Shop) -> Session {
-  var session = Session(shop)
+fn just_finished(venue: Venue) -> Session {
+  var session = Session(venue)
   session.press()
   while not session.display.is_finished() { wait_frames(edit session, 1) }
   _ = session.release()
@@ -44,13 +45,13 @@ fn does_hold_start_again(take session: Session) -> Bool {
 }
 
 test "a hold tries again as soon as the button says that it will" {
-  var session = just_finished(:rung)
+  var session = just_finished(:shop(:rung))
   while button_words(session).1 != "or hold to try again" { wait_frames(edit session, 1) }
   expect does_hold_start_again(session)
 }
 
 test "on every frame after a window is finished, the button does just what it says" {
-  var session = just_finished(each(Shop.thimble, Shop.emporium))
+  var session = just_finished(each(Venue.shop(:thimble), Venue.shop(:emporium)))
   for _ in 0..240 {
     (label, hint) = button_words(session)
     var tapped = copy session
@@ -69,8 +70,8 @@ test "the button says to pull for just as long as there's a pull to come" {
   set_time_limit(120s)
 
   // The shortest of these holds only just winds anything, and the longest snaps the thread.
-  (shop, hold) = (Shop.all[each(0..Shop.all.size)], each(13, 20, 170, 400))
-  var session = Session(shop), labels = List<Text>(), frames_with_work = 0
+  (venue, hold) = (all_venues[each(0..all_venues.size)], each(13, 20, 170, 400))
+  var session = Session(venue), labels = List<Text>(), frames_with_work = 0
   while not session.has_panel_set() {
     if session.display.dresser == :ready { session.press() }
     if session.display.dresser == :pulling(hold) { _ = session.release() }
@@ -82,4 +83,9 @@ test "the button says to pull for just as long as there's a pull to come" {
   for frame, label in labels {
     expect (label == "Hold to pull") == (frame < frames_with_work)
   }
+}
+
+test "a day has its own hint, and not its shop's lesson" {
+  day = Day.all[each(0..Day.all.size)]
+  expect caption(Session(:day(day))) == day.hint
 }

@@ -1,6 +1,7 @@
 // The panels that the cathedral keeps.
 import ./panel { Panel }
 import ./shops { Shop }
+import ./venues { Venue }
 
 // Windows that turn out just alike share a panel. The one that was finished last is at the end.
 pub type Collection { pub readonly panels: List<Panel> = [], finishes: List<Panel> = [] }
@@ -46,14 +47,14 @@ pub fn Collection.caption(self, panel: Panel) -> Text {
   if times > 1 { "{panel.account()} Finished {times} times." } else { panel.account() }
 }
 
-pub fn Collection.most_candles(self, shop: Shop) -> Int {
-  // A shop shows the candles of its own best panel.
-  claim every panel in @panels { panel.shop != shop or panel.candles() <= result }
-  claim result == 0 or any panel in @panels { panel.shop == shop and panel.candles() == result }
+pub fn Collection.most_candles(self, venue: Venue) -> Int {
+  // A shop or a day shows the candles of its own best panel.
+  claim every panel in @panels { panel.venue() != venue or panel.candles() <= result }
+  claim result == 0 or any panel in @panels { panel.venue() == venue and panel.candles() == result }
 
-  @panels.filter(panel => panel.shop == shop).map(panel => panel.candles()).max() else 0
+  @panels.filter(panel => panel.venue() == venue).map(panel => panel.candles()).max() else 0
 }
 
 pub fn Collection.perfect_shops(self) -> Int {
-  Shop.all.count(shop => @panels.any(panel => panel.shop == shop and panel.is_perfect()))
+  Shop.all.count(shop => @panels.any(panel => panel.venue() == :shop(shop) and panel.is_perfect()))
 }

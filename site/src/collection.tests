@@ -13,7 +13,7 @@ test "a worse try doesn't take a shop's candles away, and a repeat adds no panel
   }
 
   expect collection.panels.size == 3
-  expect Shop.all[..3].map(shop => collection.most_candles(shop)) == [0, 2, 3]
+  expect Shop.all[..3].map(shop => collection.most_candles(:shop(shop))) == [0, 2, 3]
   expect collection.perfect_shops() == 1
 }
 

@@ -1,4 +1,4 @@
-import ./shops { Shop }
+import ./venues { Venue, all_venues }
 import ./stage
 
 fn stands_at(places: [Int]) -> List<Stand> { places.map(x => Stand { x, wool: 1080, limit: 1400 }) }
@@ -113,12 +113,12 @@ fn check_catches(before: Display, after: Display) {
   }
 }
 
-test "any play in any shop ends, and an open hand takes just what's there to touch" (
-  shop: Shop,
+test "any play in any window ends, and an open hand takes just what's there to touch" (
+  venue: Venue,
   wait: u16,
   spells: List<u8>,
 ) {
-  var display = shop.open(), buttons = List.filled(wait % 1080, false)
+  var display = venue.open(), buttons = List.filled(wait % 1080, false)
   for spell, ticks in spells { buttons.append(List.filled(ticks, spell % 2 == 0)) }
   while not display.is_finished() {
     expect display.tick < buttons.size + 1500

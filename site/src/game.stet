@@ -2,12 +2,12 @@
 import ./noises
 import ./saves
 import ./session { Session }
-import ./shops { Shop }
 import ./speaker
+import ./venues { Venue }
 
 pub type Holder = key(Text) | pointer(Int) | bare_click
 
-pub var session = Session(:thimble)
+pub var session = Session(:shop(:thimble))
 
 pub var is_in_cathedral = false
 
@@ -63,8 +63,8 @@ fn drop_everything() {
 
 // The street ends at the cathedral, and then begins again.
 fn move_on() {
-  next = @session.shop.next()
-  visit(next else :thimble)
+  next = @session.venue.host().next()
+  visit(:shop(next else :thimble))
   if next is none { enter_cathedral() }
 }
 
@@ -80,13 +80,13 @@ fn begin(take session: Session) {
   @session = session
 }
 
-pub fn visit(shop: Shop) { begin(Session(shop)) }
+pub fn visit(venue: Venue) { begin(Session(venue)) }
 
-pub fn start_again() { visit(@session.shop) }
+pub fn start_again() { visit(@session.venue) }
 
 pub fn demonstrate() {
   speaker.wake()
-  begin(Session.demonstration(@session.shop))
+  begin(Session.demonstration(@session.venue))
 }
 
 pub fn start_clock(now_ms: F64) { @last_frame_ms = now_ms }

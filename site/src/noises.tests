@@ -1,5 +1,5 @@
 fn heard(press: Int, release: Int) -> List<Noise> {
-  var session = Session(:thimble), all = List<Noise>()
+  var session = Session(:shop(:thimble)), all = List<Noise>()
   for frame in 0..120 {
     if frame == press { session.press() }
     if frame == release { _ = session.release() }

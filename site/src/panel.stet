@@ -3,10 +3,17 @@ import json { Json }
 import ./display { Display }
 import ./outfit { Outfit, dress_patches, sleeve_rows }
 import ./props { Kind }
+import ./sale { Day }
 import ./shops { Shop }
+import ./venues { Venue }
 
-pub data Panel { shop: Shop, outfits: List<Outfit>, has_dresser_fallen: Bool = false }
-  where outfits.size >= 1
+// A panel from the Sale has its `day`, and then `shop` is that day's host.
+pub data Panel {
+  shop: Shop,
+  day: Day? = none,
+  outfits: List<Outfit>,
+  has_dresser_fallen: Bool = false,
+} where outfits.size >= 1
 
 Panel is Json
 
@@ -17,15 +24,24 @@ pub table Virtue | label: Str {
   mercy          | "Nothing else caught"
 }
 
-pub fn Panel.of(shop: Shop, display: Display) -> Panel {
+pub fn Panel.venue(self) -> Venue {
+  if @day is some(day) { :day(day) } else { :shop(@shop) }
+}
+
+pub fn Panel.of(venue: Venue, display: Display) -> Panel {
   // Nothing that happened in the window is left off its panel.
-  claim result.shop == shop and result.has_dresser_fallen == display.has_dresser_fallen
-  claim result.outfits.size == display.mannequins.size
+  claim result.venue() == venue and result.has_dresser_fallen == display.has_dresser_fallen
+  claim result.shop == venue.host() and result.outfits.size == display.mannequins.size
   claim every index, mannequin in display.mannequins {
     result.outfits[index] == Outfit.worn_by(mannequin)
   }
 
-  Panel { shop, outfits: display.outfits(), has_dresser_fallen: display.has_dresser_fallen }
+  Panel {
+    shop: venue.host(),
+    day: if venue is :day(day) { some(day) } else { none },
+    outfits: display.outfits(),
+    has_dresser_fallen: display.has_dresser_fallen,
+  }
 }
 
 pub fn Panel.has(self, virtue: Virtue) -> Bool {
@@ -80,7 +96,10 @@ pub fn Panel.percent_thawed(self) -> Int {
 
 // A panel is named for the gravest thing that happened.
 pub fn Panel.title(self) -> Text {
-  if @is_perfect() { return triumph(@shop) }
+  if @is_perfect() {
+    return if @day is some(day) { sale_triumph(day) } else { triumph(@shop) }
+  }
+
   accidents = @accidents()
   if accidents.size + min(@lost_heads(), 1) >= 3 { return "The Last Judgment" }
   if @lost_heads() > 1 { return "The Ascension of the {@lost_heads()} Heads" }
@@ -105,6 +124,25 @@ table triumph(shop: Shop) -> Str {
   :bridal   => "The Wedding Without Incident"
   :oompah   => "The Adoration of the Three Frocks"
   :emporium => "The Triumph of Spring"
+}
+
+table sale_triumph(day: Day) -> Str {
+  :first      => "The Passing Over of the Cat"
+  :second     => "The Land of Silk and Honey"
+  :third      => "Jacob's Ladder, Declined"
+  :fourth     => "The Preservation of the Manager"
+  :fifth      => "The Multiplication of the Frocks"
+  :sixth      => "The Honeymoon Without a Sting"
+  :seventh    => "The Silence of the Tuba"
+  :eighth     => "The Three Wise Purchases"
+  :ninth      => "The Salvation of the Remnant"
+  :tenth      => "They Went In Two by Two"
+  :eleventh   => "The Ascent of the Three Sweaters"
+  :twelfth    => "The Patience of the Manager"
+  :thirteenth => "The Quick and the Dressed"
+  :fourteenth => "The Return of the Prodigal Cake"
+  :fifteenth  => "The Music of the Spheres"
+  :sixteenth  => "The Life of the Sale to Come"
 }
 
 table passion(accident: Kind) -> Str {

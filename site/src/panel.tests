@@ -46,7 +46,7 @@ test "a snapped thread is remembered after the dresser has got up again" {
   var display = Shop.bridal.open()
   display.play([Pull { press: 0, release: 400 }, Pull { press: 748, release: 918 }])
   expect display.is_finished()
-  panel = Panel.of(:bridal, display)
+  panel = Panel.of(:shop(:bridal), display)
   expect panel.has_dresser_fallen
   expect panel.account().starts_with("The thread snapped. Too much pull: 1 head went next door.")
 }
@@ -61,7 +61,7 @@ test "silk that's caught with half a turn to go is on the panel" {
   display.play([Pull { press: 490, release: 690 }])
   expect display.mannequins[0].catches.map(caught => (caught.prop.kind, caught.angle))
     == [(:partner, 889), (:silk, 189)]
-  expect Panel.of(:pomfret, display).account()
+  expect Panel.of(:shop(:pomfret), display).account()
     == "You wound on your partner. The silk melted 16% of the snow."
 }
 

@@ -1,3 +1,4 @@
+import ./by_hand { before_each_pull, presses }
 import ./props { Kind }
 
 // Plays a window to its end, with holds of one length, of which the first begins at `press`.
@@ -68,4 +69,78 @@ test "from Day 13, some pull's ring is never green for over 0.6 s at a time" {
   window = Day.all[each(12..16)].open()
   stands = played(window, 0, 150).past_pulls.map(past => window.mannequins[past.index].stand)
   expect stands.any(stand => longest_green(window, stand) <= 36)
+}
+
+// The first and last tick of each stretch of good presses, in the next 27 seconds.
+fn stretches(waiting: Display) -> List<(Int, Int)> {
+  var found = List<(Int, Int)>()
+  for press in presses(waiting, 1620) {
+    if not press.is_good { continue }
+    if found.last()?.1 != press.tick - 1 { found.push((press.tick, press.tick)) }
+    found[found.size - 1].1 = press.tick
+  }
+
+  // The last may have been cut short by the end of the search.
+  found.filter(stretch => stretch.1 < waiting.tick + 1619)
+}
+
+test "good presses come in stretches of half a second, every 9 s, and first at 1 to 4 s" {
+  set_time_limit(120s)
+  for index, waiting in before_each_pull(:day(Day.all[each(0..Day.all.size)])) {
+    found = stretches(waiting)
+    expect found.size >= 2
+    if index == 0 { expect 60 <= found[0].0 <= 240 }
+    var previous = waiting.tick
+    for (first, last) in found {
+      expect last - first >= 30 and first - previous <= 540
+      previous = first
+    }
+  }
+}
+
+// The ticks of a lap of 18 seconds at which any perfect pull, however lucky, can leave the dresser
+// ready for the next.
+fn arrivals(take waiting: Display) -> Set<Int> {
+  var found = Set<Int>()
+  stand = waiting.mannequins[waiting.current].stand
+  for _ in 0..1080 {
+    var held = copy waiting
+    waiting.step(false)
+    loop {
+      held.step(true)
+      wound = held.mannequins[held.current].spring.wound
+      if wound > stand.limit { break }
+
+      // The silk has to be caught in the first two turns, so it can't start from far away.
+      if wound < stand.wool or (held.props[0].center(held.tick).x - stand.x).abs() > 400 {
+        continue
+      }
+
+      var let_go = copy held
+      while let_go.dresser != :ready and not has_accident(let_go) { let_go.step(false) }
+      if let_go.dresser == :ready
+          and let_go.outfits()[..let_go.current].all(outfit => outfit.is_perfect()) {
+        found.add(let_go.tick % 1080)
+      }
+    }
+  }
+
+  found
+}
+
+fn has_accident(display: Display) -> Bool {
+  display.mannequins.any(
+    mannequin => mannequin.catches.any(caught => caught.prop.kind.is_accident())
+  )
+}
+
+test "the dresser never arrives with less than half a second of a stretch left" {
+  set_time_limit(120s)
+  starts = before_each_pull(:day(Day.all[each(0..Day.all.size)]))
+  for next in 1..starts.size {
+    ends = stretches(starts[next]).map(stretch => stretch.1)
+    ticks = arrivals(starts[next - 1])
+    expect not ticks.is_empty()
+    for tick in ticks { expect ends.all(last => (last - tick).floor_mod(1080) >= 30) }
+  }
 }

@@ -8,13 +8,13 @@ import ./art/shrine
 import ./painter { Pen, paint, spare_pen, stamp }
 import ./panel { Panel }
 import ./session { Session, freezing_ticks }
-import ./shops { Shop }
+import ./venues { Venue }
 
 const bloom_pixels = 200
 const most_pixels = 2200
 
 pub type Screen {
-  shop: Shop,
+  venue: Venue,
   pixels: Int,
   pen: Pen,
   backdrop: Pen,
@@ -25,21 +25,21 @@ pub type Screen {
   shown: (Int, F64)? = none,
 }
 
-// Makes a new screen if the shop or the canvas's size has changed.
-pub fn refit(edit screen: Screen?, canvas: HTMLCanvasElement, shop: Shop) {
+// Makes a new screen if the venue or the canvas's size has changed.
+pub fn refit(edit screen: Screen?, canvas: HTMLCanvasElement, venue: Venue) {
   pixels =
     (F64(canvas.client_width) * window.device_pixel_ratio).to_int_clamped(bloom_pixels, most_pixels)
-  if screen is some(current) and current.shop == shop and current.pixels == pixels { return }
-  screen = open(canvas, pixels, shop)
+  if screen is some(current) and current.venue == venue and current.pixels == pixels { return }
+  screen = open(canvas, pixels, venue)
 }
 
-fn open(canvas: HTMLCanvasElement, pixels: Int, shop: Shop) -> Screen? {
+fn open(canvas: HTMLCanvasElement, pixels: Int, venue: Venue) -> Screen? {
   Screen {
-    shop,
+    venue,
     pixels,
     pen: try painter.pen_for(canvas, pixels),
-    backdrop: try layer(shopfront.backdrop(shop), pixels),
-    facade: try layer(shopfront.facade(shop), pixels),
+    backdrop: try layer(shopfront.backdrop(venue.host()), pixels),
+    facade: try layer(shopfront.facade(venue), pixels),
     small: try spare_pen(bloom_pixels),
   }
 }

@@ -1,9 +1,9 @@
-// One attempt at one shop's window, as it unfolds in real time.
+// One attempt at one window, as it unfolds in real time.
 import ./button { Button }
 import ./display { Display, is_held_after }
 import ./master
 import ./panel { Panel }
-import ./shops { Shop }
+import ./venues { Venue }
 import ./snow { Snow }
 import ./stage
 
@@ -26,7 +26,7 @@ pub const freezing_ticks = 45
 const retry_ticks = 36
 
 pub type Session {
-  pub readonly shop: Shop,
+  pub readonly venue: Venue,
   pub readonly display: Display,
   pub readonly snow: Snow,
   // In a demonstration, the master dresser works the button.
@@ -40,13 +40,13 @@ pub type Session {
   spare_ms: F64 = tick_ms / 2,
 }
 
-pub fn Session.new(shop: Shop) -> Session {
-  display = shop.open()
-  Session { shop, display, snow: Snow(display.mannequins.size) }
+pub fn Session.new(venue: Venue) -> Session {
+  display = venue.open()
+  Session { venue, display, snow: Snow(display.mannequins.size) }
 }
 
-pub fn Session.demonstration(shop: Shop) -> Session {
-  Session { ..Session(shop), is_demonstration: true }
+pub fn Session.demonstration(venue: Venue) -> Session {
+  Session { ..Session(venue), is_demonstration: true }
 }
 
 // How long ago the window froze into a panel, if it has.
@@ -60,12 +60,12 @@ pub fn Session.has_panel_set(self) -> Bool { is_set_after(@frozen_for()) }
 
 fn is_set_after(frozen_for: Int?) -> Bool { frozen_for is some(ticks) and ticks >= freezing_ticks }
 
-pub fn Session.panel(self) -> Panel { Panel.of(@shop, @display) }
+pub fn Session.panel(self) -> Panel { Panel.of(@venue, @display) }
 
 // `after_ms` is how long after the latest frame it happened.
 pub fn Session.press(edit self, after_ms: F64 = 0) {
   if @is_demonstration {
-    self = Session(@shop)
+    self = Session(@venue)
     return
   }
 
@@ -126,7 +126,7 @@ fn Session.step(edit self, is_held: Bool) {
   if not @is_frozen() {
     @step_window(is_held)
   } else if @is_demonstration or @is_held_for_retry() {
-    self = Session(@shop)
+    self = Session(@venue)
   }
 }
 
@@ -136,7 +136,7 @@ fn Session.is_held_for_retry(self) -> Bool {
 
 fn Session.step_window(edit self, is_held: Bool) {
   if @is_demonstration {
-    @button = Button(is_held: is_held_after(master.pulls_for(@shop), @display.tick))
+    @button = Button(is_held: is_held_after(master.pulls_for(@venue), @display.tick))
   }
 
   @display.step(if @is_demonstration { @button.is_held } else { is_held })

@@ -2,22 +2,23 @@ import ./art/frame { layers }
 import ./coach
 import ./noises
 import ./score
+import ./venues { all_venues }
 
 test "a second is sixty ticks on any screen" {
   rate = each(5, 30, 60, 144)
-  var session = Session(:thimble)
+  var session = Session(:shop(:thimble))
   for _ in 0..rate { session.advance(1000 / F64(rate)) }
   expect session.display.tick == 60
 }
 
 test "a tab that was hidden for a minute doesn't race to catch up" {
-  var session = Session(:thimble)
+  var session = Session(:shop(:thimble))
   session.advance(60000)
   expect session.display.tick == 15
 }
 
 test "every catch gets a frame of its own, however uneven the frames are" (gaps: List<u8>) {
-  var session = Session(:emporium), shown = 0, frame = 0
+  var session = Session(:shop(:emporium)), shown = 0, frame = 0
   session.press()
   while not session.display.is_finished() {
     before = session.display.tick
@@ -36,7 +37,7 @@ fn run(edit session: Session, seconds: Int) {
 
 // The button is still down from the pull.
 fn on_the_panel() -> Session {
-  var session = Session(:rung)
+  var session = Session(:shop(:rung))
   session.press()
   run(edit session, 15)
   session
@@ -49,7 +50,7 @@ test "a press that's left over from the pull doesn't dismiss the panel" {
 }
 
 test "a tap while the panel is still appearing doesn't dismiss it" {
-  var session = Session(:rung)
+  var session = Session(:shop(:rung))
   session.press()
   while not session.is_frozen() { session.advance(17) }
   _ = session.release()
@@ -69,32 +70,32 @@ test "a hold on the panel starts again, and doesn't go on to pull" {
   _ = session.release()
   session.press()
   run(edit session, 3)
-  expect (session.shop, session.display.dresser) == (:rung, :ready)
+  expect (session.venue, session.display.dresser) == (:shop(:rung), :ready)
   expect not session.release()
 }
 
 test "Show me dresses every window perfectly on any screen, and then hands it back" {
-  (shop, frame_ms) = (Shop.all[each(0..Shop.all.size)], each(7.0, 33.0, 250.0))
-  var session = Session.demonstration(shop), last = Session(shop)
+  (venue, frame_ms) = (all_venues[each(0..all_venues.size)], each(7.0, 33.0, 250.0))
+  var session = Session.demonstration(venue), last = Session(venue)
   while session.is_demonstration {
-    expect session.display.tick < 1500
+    expect session.display.tick < 2000
     last = session
     session.advance(frame_ms)
   }
 
   expect last.display.is_finished() and last.panel().candles() == 3
   expect last.snow.thaw() == 1
-  expect (session.shop, session.display.dresser) == (shop, :ready)
+  expect (session.venue, session.display.dresser) == (venue, :ready)
 }
 
 test "the snow goes from in front of the mannequin that's dressed, and stays for the other" {
-  var session = Session.demonstration(:bridal)
+  var session = Session.demonstration(:shop(:bridal))
   run(edit session, 10)
   expect session.snow.drifts == [0, 0, 0, 0, 0, 0, 50, 50, 50, 50, 50, 50]
 }
 
 test "the picture holds for a twentieth of a second on a catch, and a quarter on an accident" {
-  var session = Session(:emporium), holds = Set<(Bool, Int)>()
+  var session = Session(:shop(:emporium)), holds = Set<(Bool, Int)>()
   session.press()
   while not session.display.is_finished() {
     (tick, fresh) = (session.display.tick, session.display.fresh_catches())
@@ -113,11 +114,11 @@ test "the picture holds for a twentieth of a second on a catch, and a quarter on
 type Spells = List<u8> where 4 <= it.size <= 10
 
 test "any session has a picture, a caption and a sound for each noise" (
-  shop: Shop,
+  venue: Venue,
   spells: Spells,
 ) {
   set_time_limit(120s)
-  var session = Session(shop)
+  var session = Session(venue)
   for spell, length in spells {
     if spell % 2 == 1 { session.press() } else { _ = session.release() }
     for _ in 0..length % 32 {
@@ -138,8 +139,8 @@ test "any session has a picture, a caption and a sound for each noise" (
 
 // Plays as a browser does, which reports each press and release before the frame that follows it.
 // The button goes down and up by turns at `flips`, in milliseconds from the start.
-fn played_in_frames(shop: Shop, flips: [F64], gaps: [F64]) -> Session {
-  var session = Session(shop), last_frame = 0.0
+fn played_in_frames(venue: Venue, flips: [F64], gaps: [F64]) -> Session {
+  var session = Session(venue), last_frame = 0.0
   for gap in gaps {
     for index, at in flips {
       if not (last_frame <= at < last_frame + gap) { continue }
@@ -160,17 +161,17 @@ fn played_in_frames(shop: Shop, flips: [F64], gaps: [F64]) -> Session {
 }
 
 test "a quick tap at the end of a stall only takes up the slack" {
-  session = played_in_frames(:thimble, [350, 450], [400, 17, 17, 17, 17])
+  session = played_in_frames(:shop(:thimble), [350, 450], [400, 17, 17, 17, 17])
   expect session.display.mannequins[0].spring.wound == 0
 }
 
 test "a tap at each end of a long stall is still two taps" {
-  session = played_in_frames(:thimble, [0, 190, 810, 1000], [180, 640, 200])
+  session = played_in_frames(:shop(:thimble), [0, 190, 810, 1000], [180, 640, 200])
   expect session.display.mannequins[0].spring.wound == 0
 }
 
 test "a press waits for its time, if the frame after it has an earlier one" {
-  var session = Session(:thimble)
+  var session = Session(:shop(:thimble))
   session.press(after_ms: 200)
   for gap in [16.0, 234.0] { session.advance(gap) }
   expect session.display.dresser == :pulling(3)
@@ -179,12 +180,12 @@ test "a press waits for its time, if the frame after it has an earlier one" {
 type Gap = Int where 4 <= it <= 250
 
 test "a mannequin is spun by when the button was held, wherever the frames fall" (
-  shop: Shop,
+  venue: Venue,
   spells: Spells,
   gaps: List<Gap>,
   usual_gap: Gap,
 ) {
-  var model = shop.open(), flips = List<F64>()
+  var model = venue.open(), flips = List<F64>()
   for spell, ticks in spells {
     for _ in 0..ticks { model.step(spell % 2 == 1) }
     flips.push(F64(model.tick) * 1000 / 60)
@@ -192,6 +193,6 @@ test "a mannequin is spun by when the button was held, wherever the frames fall"
 
   for _ in 0..600 { model.step(spells.size % 2 == 1) }
   frames = gaps + List.filled(60_000 / usual_gap, usual_gap)
-  session = played_in_frames(shop, flips, frames.map(gap => F64(gap)))
+  session = played_in_frames(venue, flips, frames.map(gap => F64(gap)))
   expect session.display.mannequins[0] == model.mannequins[0]
 }

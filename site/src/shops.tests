@@ -1,9 +1,10 @@
 import ./display { Pull }
 import ./stage
+import ./venues { all_venues }
 
 test "a crossing prop starts and ends out of sight" {
-  for shop in Shop.all {
-    for prop in shop.props() {
+  for venue in all_venues {
+    for prop in venue.open().props {
       :crossing(from, to) = prop.route else continue
       expect min(from, to) + prop.kind.half_width < stage.left_edge
       expect max(from, to) - prop.kind.half_width > stage.right_edge
@@ -12,8 +13,9 @@ test "a crossing prop starts and ends out of sight" {
 }
 
 test "every window repeats within 18 seconds" {
-  expect Shop.all.all(shop => shop.props().all(prop => 1080 % prop.lap == 0))
-  chances = Shop.all.flat_map(shop => shop.stands().filter_map(stand => stand.chance))
+  window = all_venues[each(0..all_venues.size)].open()
+  expect window.props.all(prop => 1080 % prop.lap == 0)
+  chances = window.mannequins.filter_map(mannequin => mannequin.stand.chance)
   expect chances.all(chance => 1080 % chance.lap == 0)
 }
 

@@ -18,14 +18,14 @@ pub view TopBar() {
 view Street() {
   <nav aria-label="Shops">
     for shop in Shop.all {
-      candles = saves.collection.most_candles(shop)
+      candles = saves.collection.most_candles(:shop(shop))
       <button
         class="shop plain"
         aria-label={shop.sign}
         data-tip={shop.sign}
         aria-description="{candles} of 3 candles"
-        aria-current={shop == game.session.shop}
-        on.click={game.visit(shop)}
+        aria-current={game.session.venue == :shop(shop)}
+        on.click={game.visit(:shop(shop))}
       >
         "{Int(shop) + 1}"
         <span class="candles">

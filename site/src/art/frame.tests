@@ -3,22 +3,23 @@ import ../mannequin { Catch, Mannequin, hand_at }
 import ../master
 import ../outfit { Outfit }
 import ../shops { Shop }
+import ../venues { Venue, all_venues }
 import ./dresser
 import ./dummy { Posture }
 import ./gauge { gauge }
 import ./goods
-import ./inspect { hand_and_rim, includes, pieces_near, tint_at }
+import ./inspect { hand_and_rim, includes, pieces_near, tint_at, words_in }
 import ./shopfront
 import ./tangles
 import ./tints
 import ./traffic
 
-fn whole(shop: Shop, display: Display, snow: Snow) -> Glass {
+fn whole(venue: Venue, display: Display, snow: Snow) -> Glass {
   var glass = Glass()
   for layer in layers(display, snow) {
     glass.add(match layer {
-      :backdrop => shopfront.backdrop(shop)
-      :facade => shopfront.facade(shop)
+      :backdrop => shopfront.backdrop(venue.host())
+      :facade => shopfront.facade(venue)
       :moving(picture) => picture
     })
   }
@@ -40,8 +41,8 @@ fn is_in_plain_view(picture: Glass, mannequin: Mannequin, caught: Catch) -> Bool
 }
 
 // Plays a window to its end, with a pull every 400 ticks, and returns the ticks of its catches.
-fn watch_catches(shop: Shop, press: Int, hold: Int) -> List<Int> {
-  var display = shop.open(), ticks = List<Int>()
+fn watch_catches(venue: Venue, press: Int, hold: Int) -> List<Int> {
+  var display = venue.open(), ticks = List<Int>()
   var snow = Snow(display.mannequins.size)
   display.play([], last_tick: press)
   while not display.is_finished() {
@@ -49,7 +50,7 @@ fn watch_catches(shop: Shop, press: Int, hold: Int) -> List<Int> {
     snow.melt(display.outfits())
     for mannequin in display.mannequins {
       for caught in mannequin.catches.filter(caught => caught.tick == display.tick) {
-        expect is_in_plain_view(whole(shop, display, snow), mannequin, caught)
+        expect is_in_plain_view(whole(venue, display, snow), mannequin, caught)
         ticks.push(display.tick)
       }
     }
@@ -60,28 +61,28 @@ fn watch_catches(shop: Shop, press: Int, hold: Int) -> List<Int> {
 
 test "nothing in the whole frame is painted over a catch, after a short, good or wild pull" {
   set_time_limit(120s)
-  (shop, hold) = (Shop.all[each(0..Shop.all.size)], each(100, 170, 245, 330))
+  (venue, hold) = (all_venues[each(0..all_venues.size)], each(100, 170, 245, 330))
   var catches = 0
-  for press in 0..1080 by 83 { catches += watch_catches(shop, press, hold).size }
+  for press in 0..1080 by 83 { catches += watch_catches(venue, press, hold).size }
   expect catches > 0
 }
 
 test "a falling petal doesn't hide a catch" {
-  (shop, press, hold, tick) = each(
-    (Shop.emporium, 1074, 140, 1353),
-    (Shop.emporium, 4277, 200, 4703),
-    (Shop.oompah, 15015, 330, 15386),
-    (Shop.bridal, 18343, 140, 18885),
+  (venue, press, hold, tick) = each(
+    (Venue.shop(:emporium), 1074, 140, 1353),
+    (Venue.shop(:emporium), 4277, 200, 4703),
+    (Venue.shop(:oompah), 15015, 330, 15386),
+    (Venue.shop(:bridal), 18343, 140, 18885),
   )
-  expect watch_catches(shop, press, hold).has(tick)
+  expect watch_catches(venue, press, hold).has(tick)
 }
 
 test "each body, hand and needle is drawn at its spring's angle, all the way out and back" {
-  shop = each(Shop.thimble, Shop.oompah)
-  var display = shop.open()
+  venue = each(Venue.shop(:thimble), Venue.shop(:oompah))
+  var display = venue.open()
   while not display.is_finished() {
-    display.play(master.pulls_for(shop), last_tick: display.tick + 5)
-    picture = wintry(shop, display)
+    display.play(master.pulls_for(venue), last_tick: display.tick + 5)
+    picture = wintry(venue, display)
     for index, mannequin in display.mannequins {
       spring = mannequin.spring
       foot = (F64(mannequin.stand.x), 600.0)
@@ -94,15 +95,15 @@ test "each body, hand and needle is drawn at its spring's angle, all the way out
   }
 }
 
-fn wintry(shop: Shop, display: Display) -> Glass {
-  whole(shop, display, Snow(display.mannequins.size))
+fn wintry(venue: Venue, display: Display) -> Glass {
+  whole(venue, display, Snow(display.mannequins.size))
 }
 
 test "whatever can be caught is in the frame beforehand, where the rules have it" {
-  (shop, tick) = (Shop.all[each(0..Shop.all.size)], each(130, 400))
-  var display = shop.open()
+  (venue, tick) = (all_venues[each(0..all_venues.size)], each(130, 400))
+  var display = venue.open()
   display.play([], last_tick: tick)
-  picture = wintry(shop, display)
+  picture = wintry(venue, display)
   threads = display.mannequins[1..].map(mannequin => mannequin.stand.loose_thread())
   for prop in display.props + threads {
     expect includes(picture, traffic.on_route(goods.picture(prop.kind, tick), prop, tick))
@@ -115,20 +116,20 @@ test "the wall hides the partner in the wings, and not in the window" {
   for (tick, is_seen) in [(0, false), (60, true)] {
     display.play([], last_tick: tick)
     chest = traffic.place_of(partner, tick)
-    expect (tint_at(wintry(:thimble, display), chest)?.hue == tints.emerald.hue) == is_seen
+    expect (tint_at(wintry(:shop(:thimble), display), chest)?.hue == tints.emerald.hue) == is_seen
   }
 }
 
 test "at the end, every accident hangs on its mannequin and every lost head is next door" {
-  shop = Shop.all[each(0..Shop.all.size)]
+  venue = all_venues[each(0..all_venues.size)]
   var worn = Set<Text>()
   for press in 0..1080 by 60 {
-    var display = shop.open()
+    var display = venue.open()
     display.play([Pull { press, release: 6000 }])
 
     // The china takes a while to settle.
     for _ in 0..100 { display.step(false) }
-    picture = wintry(shop, display)
+    picture = wintry(venue, display)
     for index, mannequin in display.mannequins {
       expect tint_at(picture, (1219, 578 - 50 * F64(index))) == tints.plaster.lighter(6)
       for kind in Outfit.worn_by(mannequin).accidents {
@@ -139,13 +140,13 @@ test "at the end, every accident hangs on its mannequin and every lost head is n
     }
   }
 
-  expect worn.size == shop.open().props.count(prop => prop.kind.is_accident())
+  expect worn.size == venue.open().props.count(prop => prop.kind.is_accident())
 }
 
 test "the frame hides none of the dresser's head, from the snap until it's on the floor" {
-  shop = Shop.all[each(0..Shop.all.size)]
-  facade = shopfront.facade(shop)
-  var display = shop.open()
+  venue = all_venues[each(0..all_venues.size)]
+  facade = shopfront.facade(venue)
+  var display = venue.open()
   while not display.has_dresser_fallen { display.step(true) }
   for _ in 0..12 {
     // The head's outline is that of the bun, the hair and the face, which are painted in turn.
@@ -156,4 +157,10 @@ test "the frame hides none of the dresser's head, from the snap until it's on th
     expect head.all(piece => piece.outline.all(spot => pieces_near(facade, spot, 0).is_empty()))
     display.step(true)
   }
+}
+
+test "a shop has its sign, and a day adds its own" {
+  expect words_in(shopfront.facade(:shop(:rung))) == ["Rung & Rung"]
+  expect words_in(shopfront.facade(:day(:third)))
+    == ["Day 3, Rung & Rung: Everything Must Come Down"]
 }

@@ -20,8 +20,14 @@ pub fn next_door(display: Display) -> Glass {
 
   var glass = (if landed.is_empty() { tea_service() } else { wreckage() }).at(shelf)
   glass.add(heads)
-  for ticks in landed { glass.add(splinters(ticks).at(shelf)) }
+  for ticks in landed { glass.add(splinters(ticks, open_hands(display)).at(shelf)) }
   glass
+}
+
+fn open_hands(display: Display) -> List<Spot> {
+  display.mannequins
+    .filter(mannequin => mannequin.spring.phase == :spinning_back)
+    .map(mannequin => on_stage(mannequin, dummy.hand_place(mannequin.spring.angle())))
 }
 
 // Each head lands on top of the one before.
@@ -70,14 +76,20 @@ fn wreckage() -> Glass {
   glass
 }
 
-fn splinters(ticks: Int) -> Glass {
+// A teacup that was any nearer to an open hand than this could hide a catch, so it isn't drawn.
+const hand_clearance = 50.0
+
+fn splinters(ticks: Int, hands: [Spot]) -> Glass {
   var glass = Glass()
   if ticks > 70 { return glass }
   time = F64(ticks)
   for index in 0..22 {
     (x, y) = polar((0, -110), time * (4 + 8 * scatter(index)), 190 + 110 * scatter(index + 30))
+    place = (x, y + 0.22 * time * time)
+    gaps = hands.map(hand => (shelf.0 + place.0 - hand.0).hypot(shelf.1 + place.1 - hand.1))
+    if gaps.any(gap => gap < hand_clearance) { continue }
     piece = if index < 3 { teacup() } else { shard(index) }
-    glass.add(piece.turned(time * 15).at((x, y + 0.22 * time * time)))
+    glass.add(piece.turned(time * 15).at(place))
   }
 
   glass

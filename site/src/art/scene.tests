@@ -5,6 +5,7 @@ import ../master
 import ../props { Prop }
 import ../session { Session }
 import ../shops { Shop }
+import ../venues { Venue, all_venues }
 import ./inspect { count_panes, includes, tint_at }
 import ./shapes { bounds, polar }
 
@@ -19,12 +20,12 @@ fn shows_touch(picture: Glass, prop: Glass, hand: Spot) -> Bool {
   false
 }
 
-test "in every shop, the picture shows the hand on each thing at the tick when it's caught" {
+test "in every window, the picture shows the hand on each thing at the tick when it's caught" {
   set_time_limit(120s)
-  shop = Shop.all[each(0..Shop.all.size)]
+  venue = all_venues[each(0..all_venues.size)]
   var seen = Set<Text>()
   for press in 0..1080 by 30 {
-    var display = shop.open()
+    var display = venue.open()
     while not display.is_finished() {
       display.step(display.tick >= press and (display.tick - press) % 400 < 170)
       for mannequin in display.mannequins {
@@ -42,7 +43,7 @@ test "in every shop, the picture shows the hand on each thing at the tick when i
     }
   }
 
-  expect shop.open().props.all(prop => seen.has(prop.kind.name))
+  expect venue.open().props.all(prop => seen.has(prop.kind.name))
 }
 
 test "the ring is blue, then red as the partner passes, then green for the silk alone" {
@@ -68,7 +69,13 @@ fn distance_from_hand(spot: Spot, x: Int) -> F64 {
 }
 
 test "each ring runs along the edge of what its hand can touch" {
-  display = Shop.all[each(0..Shop.all.size)].open()
+  var display = all_venues[each(0..all_venues.size)].open()
+
+  // An amber ring is in pieces, and has a test of its own.
+  while display.mannequins.any(mannequin => display.ring(mannequin.stand) == :amber) {
+    display.step(false)
+  }
+
   for mannequin in display.mannequins {
     (ring, x) = (reach(display, mannequin), mannequin.stand.x)
     expect includes(figures(display), ring)
@@ -91,9 +98,9 @@ fn could_touch(mannequin: Mannequin, prop: Prop, tick: Int) -> Bool {
   false
 }
 
-test "at every tick of every shop, the ring's color says what the hand could touch" {
+test "at every tick of every window, the ring's color says what the hand could touch" {
   set_time_limit(120s)
-  var display = Shop.all[each(0..Shop.all.size)].open()
+  var display = all_venues[each(0..all_venues.size)].open()
   for _ in 0..1080 {
     display.step(false)
     for mannequin in display.mannequins {
@@ -124,11 +131,11 @@ fn ring_tint(display: Display) -> Tint? {
 }
 
 test "the ring is amber when the silk is about to leave, or the chandelier to arrive" {
-  (shop, pull) = each(
-    (Shop.thimble, Pull { press: 204, release: 360 }),
-    (Shop.emporium, Pull { press: 0, release: 165 }),
+  (venue, pull) = each(
+    (Venue.shop(:thimble), Pull { press: 204, release: 360 }),
+    (Venue.shop(:emporium), Pull { press: 0, release: 165 }),
   )
-  var display = shop.open()
+  var display = venue.open()
   display.play([pull], last_tick: pull.release)
   shown = ring_tint(display)
   display.play([pull])
@@ -137,13 +144,13 @@ test "the ring is amber when the silk is about to leave, or the chandelier to ar
 }
 
 test "left alone, the first and last shops are green for a good while, and amber beside it" {
-  (shop, from, to, tint) = each(
-    (Shop.thimble, 270, 342, tints.shoot),
-    (Shop.emporium, 165, 165, tints.amber),
-    (Shop.emporium, 204, 240, tints.shoot),
-    (Shop.emporium, 252, 252, tints.amber),
+  (venue, from, to, tint) = each(
+    (Venue.shop(:thimble), 270, 342, tints.shoot),
+    (Venue.shop(:emporium), 165, 165, tints.amber),
+    (Venue.shop(:emporium), 204, 240, tints.shoot),
+    (Venue.shop(:emporium), 252, 252, tints.amber),
   )
-  var display = shop.open()
+  var display = venue.open()
   for tick in from..=to {
     display.play([], last_tick: tick)
     expect ring_tint(display) == tint
@@ -203,9 +210,9 @@ fn check_promise(take waiting: Display, dressed: Int) {
 
 test "the dresser's ring is green just when it has only silk, and every green pull ends perfectly" {
   set_time_limit(120s)
-  shop = Shop.all[each(0..Shop.all.size)]
-  var display = shop.open()
-  for pull in master.pulls_for(shop) {
+  venue = all_venues[each(0..all_venues.size)]
+  var display = venue.open()
+  for pull in master.pulls_for(venue) {
     waiting = copy display
     display.play([pull], last_tick: pull.release)
     check_promise(waiting, outfits_on_letting_go(display).size)
@@ -214,10 +221,10 @@ test "the dresser's ring is green just when it has only silk, and every green pu
 }
 
 test "letting go changes no ring, unless the hand takes something out of it" (
-  shop: Shop,
+  venue: Venue,
   press: u16,
 ) {
-  var held = shop.open()
+  var held = venue.open()
   held.play([], last_tick: press % 1080)
   loop {
     var let_go = copy held
@@ -233,7 +240,7 @@ test "letting go changes no ring, unless the hand takes something out of it" (
 
 test "the first shop says to let go just when the arch and the ring are both green" {
   set_time_limit(120s)
-  var waiting = Session(:thimble)
+  var waiting = Session(:shop(:thimble))
   for _ in 0..540 {
     var session = copy waiting
     session.press()

@@ -5,7 +5,7 @@ import ./inspect { includes, is_see_through, tint_at }
 test "half a dress throws three beams in its own colors, and clears the left of the pavement" {
   var display = Shop.thimble.open(), snow = Snow(1)
   while display.outfits()[0].patches < 3 {
-    display.play(master.pulls_for(:thimble), last_tick: display.tick + 1)
+    display.play(master.pulls_for(:shop(:thimble)), last_tick: display.tick + 1)
   }
 
   for _ in 0..full_depth { snow.melt(display.outfits()) }
@@ -17,7 +17,7 @@ test "half a dress throws three beams in its own colors, and clears the left of 
 
 test "in a row, each mannequin's light runs from its own dress to its own stretch of the street" {
   var display = Shop.twins.open()
-  display.play(master.pulls_for(:twins))
+  display.play(master.pulls_for(:shop(:twins)))
   expect includes(street(display, Snow(2)), beams(display))
   rays = beams(display).pieces.filter(piece => piece.outline.size == 3)
   expect rays.size == 12
@@ -30,7 +30,7 @@ test "in a row, each mannequin's light runs from its own dress to its own stretc
 
 test "a beam is always faint enough to see a catch through" {
   var display = Shop.emporium.open()
-  display.play(master.pulls_for(:emporium))
+  display.play(master.pulls_for(:shop(:emporium)))
 
   // That's one whole shimmer.
   for _ in 0..120 {

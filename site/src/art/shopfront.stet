@@ -1,6 +1,7 @@
 // The parts of the street that never move: the glass behind the figures, and the wall before them.
 import ../shops { Shop }
 import ../stage
+import ../venues { Venue }
 import ./glass { Glass }
 import ./shapes {
   Spot, between, box, curve, disc, leaf, limb, polar, rounded, scatter, sine, star, wedge,
@@ -106,7 +107,7 @@ fn tiled_floor() -> Glass {
 }
 
 // The wall hides whatever is waiting in the wings.
-pub fn facade(shop: Shop) -> Glass {
+pub fn facade(venue: Venue) -> Glass {
   var glass = Glass()
   arch = pointed_arch(left, right, 16, 250, sill)
   glass.paint(wall_round(arch), tints.stone)
@@ -118,7 +119,7 @@ pub fn facade(shop: Shop) -> Glass {
   glass.add(side_window(street_width - 106, hsl(340, 56, 27)))
   glass.add(cobbles())
   glass.pane(box(-5, sill, street_width + 5, pavement), tints.stone.lighter(5))
-  glass.add(scroll(shop.sign, 210, 25).at((middle, 642)))
+  glass.add(scroll(venue.sign(), if venue is :day(_) { 440 } else { 210 }, 25).at((middle, 642)))
   glass
 }
 

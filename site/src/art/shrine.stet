@@ -35,7 +35,7 @@ pub fn shrine(panel: Panel) -> Glass {
   }
 
   glass.add(shopfront.jeweled_border(arch))
-  glass.add(shopfront.scroll(panel.shop.sign, 250, 32).at((middle, 30)))
+  glass.add(shopfront.scroll(panel.venue().name(), 270, 32).at((middle, 30)))
   glass.add(altar(panel))
   glass
 }

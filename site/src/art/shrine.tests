@@ -1,5 +1,5 @@
 import ../props { Kind }
-import ../shops { Shop }
+import ../venues { Venue, all_venues }
 import ./glass { Piece }
 import ./inspect { count_panes, includes, pieces_near, tint_at, words_in }
 import ./shapes { between, bounds }
@@ -47,12 +47,12 @@ fn shows_more_than(glass: Glass, plainer: Glass) -> Bool {
   })
 }
 
-fn hazards(shop: Shop) -> List<Kind> {
-  shop.open().props.map(prop => prop.kind).filter(kind => kind.is_accident())
+fn hazards(venue: Venue) -> List<Kind> {
+  venue.open().props.map(prop => prop.kind).filter(kind => kind.is_accident())
 }
 
 test "a mannequin that caught everything in its shop shows some of each thing" {
-  all = hazards(Shop.all[each(0..Shop.all.size)])
+  all = hazards(all_venues[each(0..all_venues.size)])
   accidents = if each(true, false) { all.reversed() } else { all }
   for kind in accidents {
     others = accidents.filter(other => other != kind)
@@ -61,12 +61,12 @@ test "a mannequin that caught everything in its shop shows some of each thing" {
 }
 
 test "each of the fallen has a halo in view, even on a shop's most crowded panel" {
-  shop = Shop.all[each(0..Shop.all.size)]
-  size = shop.open().mannequins.size
+  venue = all_venues[each(0..all_venues.size)]
+  size = venue.open().mannequins.size
   var outfits = List.filled(size, Outfit { ..perfect, has_head: false })
-  outfits[each(0..size)].accidents = hazards(shop)
-  fallen = 1 + size + hazards(shop).count(kind => kind is not :bunting | :chandelier | :beehive)
-  seen = halos_in_view(shrine(Panel { shop, outfits, has_dresser_fallen: true }))
+  outfits[each(0..size)].accidents = hazards(venue)
+  fallen = 1 + size + hazards(venue).count(kind => kind is not :bunting | :chandelier | :beehive)
+  seen = halos_in_view(shrine(Panel { shop: venue.host(), outfits, has_dresser_fallen: true }))
   expect seen == fallen
 }
 
@@ -93,7 +93,10 @@ fn words_in_view(glass: Glass) -> List<Text> {
   })
 }
 
-test "like failures can be told apart, since each picture names its shop" {
-  shop = Shop.all[each(0..Shop.all.size)]
-  expect words_in_view(shrine(Panel { shop, outfits: [wearing([:partner])] })).has(shop.sign)
+test "like failures can be told apart, since each picture names its shop and any day" {
+  venue = all_venues[each(0..all_venues.size)]
+  expect words_in_view(shrine(Panel {
+    ..Panel.of(venue, venue.open()),
+    outfits: [wearing([:partner])],
+  })).has(venue.name())
 }
