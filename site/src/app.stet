@@ -84,7 +84,7 @@ view Page() {
           on.keydown={hold_on_key(event, "Enter")}
           on.click={click(event)}
         >
-          (label, hint) = coach.button_words(game.session)
+          (label, hint) = coach.button_words(game.session, game.next_venue)
           <span>{label}</span>
           <small>{hint}</small>
         </button>

@@ -4,10 +4,12 @@ import uuid
 import ./display { Pull }
 import ./frames { Frames }
 import ./mannequin { Mannequin, hand_at }
+import ./master
 import ./outfit { Outfit }
 import ./panel { Panel }
 import ./session { Session }
 import ./shops { Shop }
+import ./venues { Venue, all_venues }
 
 with test_tabs
 
@@ -86,7 +88,7 @@ test "a finished window is in the cathedral after a reload, and can be saved as 
   expect tab.count(css(".shop:first-child .lit")) == 2 and tab.count(css(".lit")) == 2
   tab.click("Cathedral")
   expect tab.texts(css(".cathedral p")) == [
-    "1 panel. 0 of 8 shops perfectly dressed.",
+    "1 panel. 0 of 8 shops and 0 of 16 days perfectly dressed.",
     "Thimble & Daughters. Too little pull: there's wool left. Still, the snow has melted.",
   ]
   tab.click("Save Our Lady of the Woolly Sleeves")
@@ -110,14 +112,14 @@ test "the street ends at the cathedral" {
   pull(tab, 800ms, 2800ms)
   wait_for_panel(tab)
   tab.press("space")
-  expect tab.is_visible("1 panel. 1 of 8 shops perfectly dressed.")
+  expect tab.is_visible("1 panel. 1 of 8 shops and 0 of 16 days perfectly dressed.")
 }
 
 test "a save that makes no sense is treated as an empty cathedral" {
   tab = open_game()
   tab.store(:local, "cathedral", `{"panels":[{"shop":"rung","outfits":[]}]}`)
   tab.click("Cathedral")
-  expect tab.is_visible("0 panels. 0 of 8 shops perfectly dressed.")
+  expect tab.is_visible("0 panels. 0 of 8 shops and 0 of 16 days perfectly dressed.")
 }
 
 test "muting lasts through a reload" {
@@ -381,7 +383,7 @@ test "two tabs that finish at the same moment both keep their panels" {
   wait(2s)
   for tab in tabs {
     tab.click("Cathedral")
-    expect tab.is_visible("2 panels. 0 of 8 shops perfectly dressed.")
+    expect tab.is_visible("2 panels. 0 of 8 shops and 0 of 16 days perfectly dressed.")
   }
 }
 
@@ -505,7 +507,7 @@ test "a window that turns out like an earlier one brings its panel to the front,
   }
 
   wanted: List<Text> = [
-    "2 panels. 0 of 8 shops perfectly dressed.",
+    "2 panels. 0 of 8 shops and 0 of 16 days perfectly dressed.",
     "Thimble & Daughters. {woolly} Finished 2 times.",
     "Rung & Rung. {woolly}",
   ]
@@ -523,7 +525,7 @@ test "finishes that are already saved count once each, in either kind of save" {
 
   perfect = "Perfectly dressed, and all the snow has melted."
   expect words_in_cathedral(tab) == [
-    "5 panels. 5 of 8 shops perfectly dressed.",
+    "5 panels. 5 of 8 shops and 0 of 16 days perfectly dressed.",
     "Thimble & Daughters. {perfect} Finished 2 times.",
     "Rung & Rung. {perfect} Finished 3 times.",
     "Pomfret's Outfitters. {perfect}",
@@ -804,4 +806,57 @@ test "three ways to miss the silk each get their own advice, and share a panel t
   }
 
   expect words_in_cathedral(tab)[1..] == ["Thimble & Daughters. No silk went on. Finished 3 times."]
+}
+
+fn expect_window_of(tab: BrowserTab, venue: Venue) {
+  expect tab.name_of(css(".stage canvas")) == "The window of {venue.sign()}"
+}
+
+// Makes the master's pulls with Space, in a window that has just opened, and waits for the panel.
+// A twin of the page's session says how long the catches have held the picture still.
+fn dress_perfectly(tab: BrowserTab, venue: Venue) {
+  expect_window_of(tab, venue)
+  var twin = Session(venue)
+  var flips = master.pulls_for(venue).flat_map(due => [due.press, due.release])
+  while not twin.has_panel_set() {
+    var waited_ms = 0
+    if flips.first() is some(tick) and tick < twin.display.tick + 15 {
+      waited_ms = (flips.remove(0) - twin.display.tick) * 1000 / 60
+      wait(Duration.from_ms(waited_ms))
+      if twin.button.is_held {
+        tab.key_up("space")
+        _ = twin.release(after_ms: F64(waited_ms))
+      } else {
+        tab.key_down("space")
+        twin.press(after_ms: F64(waited_ms))
+      }
+    }
+
+    wait(Duration.from_ms(250 - waited_ms))
+    twin.advance(250)
+  }
+
+  expect caption(tab) == "Perfectly dressed, and all the snow has melted."
+}
+
+test "Space alone dresses the eight shops and then the sixteen days, with the cathedral after each"
+    with Frames = ChosenFrames { first_gap: 250, gap: 250 } {
+  // This is seven minutes of play, and every frame of it is painted.
+  set_time_limit(20m)
+  tab = open_game(rate: 4)
+  tab.resize(320, 568)
+  var headings = List<Text>()
+  for venue in all_venues {
+    dress_perfectly(tab, venue)
+    tab.press("space")
+    if not tab.is_visible("The Cathedral") { continue }
+    headings.append(tab.texts(css(".cathedral hgroup p")))
+    tab.press("space")
+  }
+
+  expect_window_of(tab, :shop(:thimble))
+  expect headings == [
+    "8 panels. 8 of 8 shops and 0 of 16 days perfectly dressed.",
+    "24 panels. 8 of 8 shops and 16 of 16 days perfectly dressed.",
+  ]
 }

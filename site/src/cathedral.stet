@@ -5,6 +5,7 @@ import widgets/dialog
 import ./collection { Collection }
 import ./painter
 import ./panel { Panel }
+import ./sale { Day }
 import ./screen
 import ./shops { Shop }
 
@@ -30,7 +31,7 @@ pub view Cathedral(collection: Collection, on.close) {
       <hgroup>
         <h2>"The Cathedral"</h2>
         <p>
-          "{collection.panels.size.with_noun("panel", "panels")}. {tidings(collection.perfect_shops())}"
+          "{collection.panels.size.with_noun("panel", "panels")}. {tidings(collection)}"
         </p>
       </hgroup>
       <button on.click={on.close()} on.keydown={ignore_held_key(event)}>
@@ -59,9 +60,9 @@ fn ignore_held_key(event: KeyEvent) {
   if event.repeat and event.key is " " | "Enter" { event.prevent_default() }
 }
 
-fn tidings(perfect_shops: Int) -> Text {
-  if perfect_shops == Shop.all.size { return "Spring has come to the whole street." }
-  "{perfect_shops} of {Shop.all.size} shops perfectly dressed."
+fn tidings(collection: Collection) -> Text {
+  shops = "{collection.perfect_shops()} of {Shop.all.size} shops"
+  "{shops} and {collection.perfect_days()} of {Day.all.size} days perfectly dressed."
 }
 
 view Exhibit(panel: Panel, caption: Str) {

@@ -2,6 +2,7 @@
 import ./advice { advice }
 import ./display { Display, Pull }
 import ./session { Session }
+import ./venues { Venue }
 
 // About how many ticks a person takes to act on what they read.
 const reaction = 18
@@ -40,11 +41,16 @@ fn is_perfect_after(take display: Display, pull: Pull) -> Bool {
 }
 
 // What the one button does just now, and a hint to go with it.
-pub fn button_words(session: Session) -> (Str, Str) {
+pub fn button_words(session: Session, next: Venue) -> (Text, Str) {
   if session.is_demonstration { return ("Watch the button", "or tap to take over") }
   if session.display.has_pull_left() { return ("Hold to pull", "Space, mouse or finger") }
   if not session.is_frozen() { return ("No pull is left", "Wait for the panel") }
   if not session.has_panel_set() { return ("The glass is setting", "Hold to try again") }
-  is_last = session.venue.host().next() is none
-  (if is_last { "Tap for the cathedral" } else { "Tap for the next shop" }, "or hold to try again")
+  place: Text = match next {
+    _ if session.venue.leads_to_cathedral() => "the cathedral"
+    :shop(_) => "the next shop"
+    :day(day) => "Day {day.number()}"
+  }
+
+  ("Tap for {place}", "or hold to try again")
 }

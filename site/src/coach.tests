@@ -46,14 +46,17 @@ fn does_hold_start_again(take session: Session) -> Bool {
 
 test "a hold tries again as soon as the button says that it will" {
   var session = just_finished(:shop(:rung))
-  while button_words(session).1 != "or hold to try again" { wait_frames(edit session, 1) }
+  while button_words(session, :day(:first)).1 != "or hold to try again" {
+    wait_frames(edit session, 1)
+  }
+
   expect does_hold_start_again(session)
 }
 
 test "on every frame after a window is finished, the button does just what it says" {
   var session = just_finished(each(Venue.shop(:thimble), Venue.shop(:emporium)))
   for _ in 0..240 {
-    (label, hint) = button_words(session)
+    (label, hint) = button_words(session, :day(:first))
     var tapped = copy session
     tapped.press()
     wait_frames(edit tapped, 6)
@@ -63,7 +66,7 @@ test "on every frame after a window is finished, the button does just what it sa
     wait_frames(edit session, 1)
   }
 
-  expect button_words(session).1 == "or hold to try again"
+  expect button_words(session, :day(:first)).1 == "or hold to try again"
 }
 
 test "the button says to pull for just as long as there's a pull to come" {
@@ -75,7 +78,7 @@ test "the button says to pull for just as long as there's a pull to come" {
   while not session.has_panel_set() {
     if session.display.dresser == :ready { session.press() }
     if session.display.dresser == :pulling(hold) { _ = session.release() }
-    labels.push(button_words(session).0)
+    labels.push(button_words(session, :day(:first)).0)
     if session.display.dresser is :pulling(_) { frames_with_work = labels.size }
     wait_frames(edit session, 1)
   }

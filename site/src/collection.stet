@@ -1,5 +1,6 @@
 // The panels that the cathedral keeps.
 import ./panel { Panel }
+import ./sale { Day }
 import ./shops { Shop }
 import ./venues { Venue }
 
@@ -32,12 +33,20 @@ fn Collection.add(edit self, panel: Panel) {
   claim @panels.has(panel)
   claim every earlier in old @panels { @panels.has(earlier) }
 
+  // No finish, however bad, shuts a day.
+  claim every day: Day { @is_open(day) or not (old self).is_open(day) }
+
   // The others keep their order.
   claim @panels == (old @panels).filter(other => other != panel) + [panel]
 
   @panels.retain(other => other != panel)
   @panels.push(panel)
   @finishes.push(panel)
+  prove every day: Day {
+    @has_perfect(:day(day)) or not (old self).has_perfect(:day(day))
+  }
+
+  prove @perfect_days() >= (old self).perfect_days()
 }
 
 fn Collection.times_finished(self, panel: Panel) -> Int { @finishes.count(other => other == panel) }
@@ -55,6 +64,50 @@ pub fn Collection.most_candles(self, venue: Venue) -> Int {
   @panels.filter(panel => panel.venue() == venue).map(panel => panel.candles()).max() else 0
 }
 
-pub fn Collection.perfect_shops(self) -> Int {
-  Shop.all.count(shop => @panels.any(panel => panel.venue() == :shop(shop) and panel.is_perfect()))
+fn Collection.has_perfect(self, venue: Venue) -> Bool {
+  claim result == any panel in @finishes { panel.venue() == venue and panel.is_perfect() }
+
+  @panels.any(panel => panel.venue() == venue and panel.is_perfect())
+}
+
+pub fn Collection.perfect_shops(self) -> Int { Shop.all.count(shop => @has_perfect(:shop(shop))) }
+
+pub fn Collection.perfect_days(self) -> Int { Day.all.count(day => @has_perfect(:day(day))) }
+
+const days_open_at_first = 3
+
+pub fn Collection.is_open(self, day: Day) -> Bool {
+  claim result == (Int(day) < 3 + Day.all.count(other => @has_perfect(:day(other))))
+
+  // Nobody who has dressed every earlier day is shut out.
+  claim result
+    or any earlier in Day.all { Int(earlier) < Int(day) and not @has_perfect(:day(earlier)) }
+
+  day.number() <= days_open_at_first + @perfect_days()
+}
+
+// Where a tap on a panel leads.
+pub fn Collection.venue_after(self, venue: Venue) -> Venue {
+  claim if result is :day(day) { @is_open(day) }
+
+  // A day leads to the next if that's open, and otherwise to the first that isn't yet perfect.
+  claim if venue is :day(day) and day.next() is some(next) {
+    result is :day(chosen)
+      and if @is_open(next) {
+        Int(chosen) == Int(day) + 1
+      } else {
+        not @has_perfect(result)
+          and every other in Day.all { Int(other) >= Int(chosen) or @has_perfect(:day(other)) }
+      }
+  }
+
+  match venue {
+    :shop(shop) => if shop.next() is some(next) { :shop(next) } else { :day(:first) }
+    :day(day) => {
+      next = day.next() else return :shop(:thimble)
+      if @is_open(next) { return :day(next) }
+      unfinished = Day.all.first_where(other => not @has_perfect(:day(other)))
+      :day(unfinished else panic("a day is shut, though all are perfect"))
+    }
+  }
 }

@@ -31,3 +31,39 @@ test "any finishes are each counted once, and hang in the order that they were l
   collection = Collection.of(shops.map(shop => attempt(shop, 0, 0)))
   expect collection.panels.map(panel => "{panel.shop.sign}. {collection.caption(panel)}") == wanted
 }
+
+fn day_attempt(day: Day, is_perfect: Bool) -> Panel {
+  Panel { ..attempt(day.host(), 0, if is_perfect { 6 } else { 0 }), day }
+}
+
+test "a day shares no panel or candle with its shop, or with that shop's other day" {
+  collection = Collection.of([
+    day_attempt(:second, true), day_attempt(:tenth, false), attempt(:jubilee, 0, 0),
+    day_attempt(:third, true),
+  ])
+  venues: List<Venue> = [:day(:second), :day(:tenth), :shop(:jubilee), :shop(:rung)]
+  expect collection.panels.size == 4
+  expect venues.map(venue => collection.most_candles(venue)) == [3, 2, 2, 0]
+  expect (collection.perfect_shops(), collection.perfect_days()) == (0, 2)
+}
+
+test "each different perfect day opens one more, and nothing else does" (
+  tries: List<(Day, Bool)>,
+  shops: List<Shop>,
+) {
+  collection = Collection.of(
+    tries.map(((day, is_perfect)) => day_attempt(day, is_perfect))
+      + shops.map(shop => attempt(shop, 0, 6))
+  )
+  open = min(16, 3 + Set.of(tries.filter(entry => entry.1)).size)
+  expect Day.all.filter(day => collection.is_open(day)) == Day.all[..open]
+}
+
+test "a tap goes to the next day, or if that's shut, to the first that isn't perfect" {
+  var collection = Collection.of([day_attempt(:second, true)])
+  expect collection.venue_after(:day(:first)) == :day(:second)
+  expect collection.venue_after(:day(:fourth)) == :day(:first)
+  collection.add(day_attempt(:first, true))
+  expect collection.venue_after(:day(:fourth)) == :day(:fifth)
+  expect collection.venue_after(:day(:fifth)) == :day(:third)
+}

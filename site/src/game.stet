@@ -9,6 +9,11 @@ pub type Holder = key(Text) | pointer(Int) | bare_click
 
 pub var session = Session(:shop(:thimble))
 
+// The session changes on every frame, and this keeps what follows from it from doing so too.
+pub live current_venue = @session.venue
+
+pub live next_venue = saves.collection.venue_after(@current_venue)
+
 pub var is_in_cathedral = false
 
 // The button stays down until the last key or finger has left it.
@@ -61,11 +66,11 @@ fn drop_everything() {
   _ = @session.release()
 }
 
-// The street ends at the cathedral, and then begins again.
+// The street and the Sale each end at the cathedral, and then the other begins.
 fn move_on() {
-  next = @session.venue.host().next()
-  visit(:shop(next else :thimble))
-  if next is none { enter_cathedral() }
+  is_last = @session.venue.leads_to_cathedral()
+  visit(@next_venue)
+  if is_last { enter_cathedral() }
 }
 
 pub fn enter_cathedral() {

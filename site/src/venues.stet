@@ -39,3 +39,5 @@ pub fn Venue.hint(self) -> Text {
     :day(day) => day.hint
   }
 }
+
+pub fn Venue.leads_to_cathedral(self) -> Bool { self is :shop(:emporium) | :day(:sixteenth) }
