@@ -52,8 +52,9 @@ nav { display: flex; justify-content: center; gap: 0.35rem; max-width: 100% }
   line-height: 1;
   text-align: center;
 }
-.shop:hover { border-color: var(--parchment) }
-.shop[aria-current="true"] { border-color: var(--gold); background: radial-gradient(#2f58dd, #15246e) }
+.shop.sale { flex: none; width: 3.6rem; font-size: 0.85rem; white-space: normal }
+.shop:hover, .day:enabled:hover { border-color: var(--parchment) }
+:is(.shop, .day)[aria-current="true"] { border-color: var(--gold); background: radial-gradient(#2f58dd, #15246e) }
 
 .candles { display: flex; gap: 3px; margin-top: 3px }
 .candles span { width: 6px; height: 9px; border-radius: 50% / 70% 70% 35% 35%; background: #100d1a }
@@ -64,6 +65,32 @@ nav { display: flex; justify-content: center; gap: 0.35rem; max-width: 100% }
 dialog.cathedral { width: min(76rem, 96vw); max-width: none; color: var(--parchment); background: var(--night) }
 .cathedral header { display: flex; flex-wrap: wrap; align-items: center; justify-content: space-between; gap: 0.75rem }
 .cathedral h2 { font-size: 1.8rem }
+
+dialog.day-list { width: min(52rem, 96vw); max-width: none; padding: 1rem; color: var(--parchment); background: var(--night) }
+.day-list header { display: flex; flex-wrap: nowrap; align-items: center; justify-content: space-between; gap: 0.5rem }
+.day-list ol { display: grid; grid-template-columns: repeat(4, minmax(0, 1fr)); grid-auto-rows: 1fr; gap: 0.4rem; padding: 0; list-style: none }
+.day-list li { margin: 0 }
+
+.day {
+  display: grid;
+  place-content: center;
+  justify-items: center;
+  gap: 0.25rem;
+  width: 100%;
+  height: 100%;
+  min-height: 4.4rem;
+  padding: 0.6rem 0.1rem;
+  border: 2px solid #443d5c;
+  border-radius: 2rem 2rem 3px 3px;
+  background: var(--stone);
+  line-height: 1.1;
+  text-align: center;
+  white-space: normal;
+}
+.day:disabled { opacity: 0.45 }
+.day :is(strong, small) { color: inherit }
+.day small { font-style: italic }
+.day .candles span { width: 9px; height: 14px }
 
 .nave { display: grid; grid-template-columns: repeat(auto-fill, minmax(min(21rem, 100%), 1fr)); gap: 1.25rem }
 .nave figure { margin: 0 }
@@ -127,6 +154,11 @@ canvas { display: block; aspect-ratio: 1280 / 780; height: auto; border-radius: 
   .pull { width: 100%; height: min(8rem, 16dvh); font-size: 1.6rem }
 }
 
+/* On a phone, the days go by their numbers alone. */
+@media (max-width: 40rem), (max-height: 30rem) {
+  .day small { display: none }
+}
+
 /* The top bar stays on one line, and its words are left for screen readers. */
 @media (max-width: 52rem) and (orientation: landscape) {
   h1, .play footer p { font-size: 1rem }
@@ -139,6 +171,7 @@ canvas { display: block; aspect-ratio: 1280 / 780; height: auto; border-radius: 
   main > header { padding: 0.2rem 0.6rem }
   h1 { font-size: 1rem }
   .shop { width: 2rem; height: 2.2rem }
+  .day-list ol { grid-template-columns: repeat(8, minmax(0, 1fr)) }
   .play { grid-template: minmax(0, 1fr) / minmax(0, 1fr) 12rem }
   .play footer { flex-direction: column; height: auto; padding: 0.6rem }
   .play footer p { font-size: 1rem }

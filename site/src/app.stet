@@ -3,8 +3,10 @@ import browser
 import widgets/shortcuts
 import ./cathedral { Cathedral }
 import ./coach
+import ./day_list { DayList }
 import ./frames { EveryFrame, Frames, next_frame }
 import ./game
+import ./sale { Day }
 import ./saves
 import ./screen { Screen }
 import ./top_bar { TopBar }
@@ -41,18 +43,24 @@ fn hold_on_key(event: KeyEvent, key: Str) {
 }
 
 fn key_up(event: KeyEvent) {
-  if event.key == " " and not game.is_in_cathedral { event.prevent_default() }
+  if event.key == " " and game.overlay is none { event.prevent_default() }
   game.let_go(:key(event.key), event.time_stamp)
 }
 
 // A pointer's own click has already counted, as it went down and up. A key's is prevented.
 fn click(event: PointerEvent) {
   is_from_pointer = event.click_count > 0 and browser.event_of(event.handle)?.is_trusted == true
-  if is_from_pointer or game.is_in_cathedral { return }
+  if is_from_pointer or game.overlay is not none { return }
 
   // A script's click may or may not bubble, so both the button and the window listen for it.
   event.stop_propagation()
   game.bare_click(event.time_stamp)
+}
+
+fn choose_day(day: Day) {
+  game.visit(:day(day))
+  game.close_overlay()
+  Window.focus("pull")
 }
 
 view Page() {
@@ -90,8 +98,16 @@ view Page() {
         </button>
       </footer>
     </div>
-    if game.is_in_cathedral {
-      <Cathedral collection={saves.collection} on.close={game.leave_cathedral()}/>
+    if game.overlay == :cathedral {
+      <Cathedral collection={saves.collection} on.close={game.close_overlay()}/>
+    }
+    if game.overlay == :day_list {
+      <DayList
+        collection={saves.collection}
+        current={game.current_venue}
+        on.choose={choose_day(value)}
+        on.close={game.close_overlay()}
+      />
     }
   </main>
 }

@@ -7,6 +7,7 @@ import ./mannequin { Mannequin, hand_at }
 import ./master
 import ./outfit { Outfit }
 import ./panel { Panel }
+import ./sale { Day }
 import ./session { Session }
 import ./shops { Shop }
 import ./venues { Venue, all_venues }
@@ -96,9 +97,10 @@ test "a finished window is in the cathedral after a reload, and can be saved as 
   expect tab.downloads()[0].body[1..4] == "PNG".bytes
 }
 
-test "the window waits while the cathedral is open" {
+test "the window waits while the cathedral or the list of days is open" {
+  set_time_limit(120s)
   tab = open_game()
-  tab.click("Cathedral")
+  tab.click(each("Cathedral", "Spring Sale"))
   wait(4s)
   tab.press("escape")
   pull(tab, 2500ms, 2500ms)
@@ -624,7 +626,7 @@ test "a bare click on the window is one on the button" {
   expect not is_button_down(tab)
 }
 
-type Ending = snap | start_again | other_shop | show_me | cathedral | other_tab
+type Ending = snap | start_again | other_shop | show_me | cathedral | day_list | other_tab
 
 test "however a bare click's hold ends, the button is up, and the next can begin a pull" {
   set_time_limit(120s)
@@ -642,8 +644,8 @@ test "however a bare click's hold ends, the button is up, and the next can begin
       tab.click("Show me")
       tab.press("space")
     }
-    :cathedral => {
-      tab.click("Cathedral")
+    :cathedral | :day_list => {
+      tab.click(if ending == :cathedral { "Cathedral" } else { "Spring Sale" })
       tab.press("escape")
     }
     :other_tab => {
@@ -859,4 +861,115 @@ test "Space alone dresses the eight shops and then the sixteen days, with the ca
     "8 panels. 8 of 8 shops and 0 of 16 days perfectly dressed.",
     "24 panels. 8 of 8 shops and 16 of 16 days perfectly dressed.",
   ]
+}
+
+// The candles of each day that can be chosen.
+fn open_days(tab: BrowserTab) -> List<Int> {
+  tab.click("Spring Sale")
+  open = Day.all.filter(day => not tab.is_disabled(Venue.day(day).name()))
+  expect open == Day.all[..open.size]
+  candles = open.map(day => Int(tab.count(css(".day-list li:nth-child({day.number()}) .lit"))))
+  tab.click("Close")
+  candles
+}
+
+fn choose(tab: BrowserTab, day: Day) {
+  tab.click("Spring Sale")
+  tab.click(Venue.day(day).name())
+}
+
+// Spoils every pull, and waits for the panel.
+fn spoil(tab: BrowserTab) {
+  while tab.is_visible("Hold to pull") {
+    pull(tab, 0s, 500ms)
+    wait(250ms)
+  }
+
+  while not tab.is_visible("or hold to try again") { wait(250ms) }
+}
+
+test "a perfect day opens one more, once, and a tap never leads to a day that's shut"
+    with Frames = ChosenFrames { first_gap: 250, gap: 250 } {
+  set_time_limit(5m)
+  tab = open_game(rate: 4)
+  expect open_days(tab) == [0, 0, 0]
+  choose(tab, :first)
+  tab.click("Show me")
+  while tab.is_visible("Watch the button") { wait(250ms) }
+  expect_window_of(tab, :day(:first))
+  expect open_days(tab) == [0, 0, 0]
+  for _ in 0..2 {
+    choose(tab, :second)
+    dress_perfectly(tab, :day(:second))
+  }
+
+  for _ in 0..2 {
+    expect open_days(tab) == [0, 3, 0, 0] and tab.count(css(".shop .lit")) == 0
+    expect words_in_cathedral(tab) == [
+      "1 panel. 0 of 8 shops and 1 of 16 days perfectly dressed.",
+      "Day 2, The Jubilee Stores. Perfectly dressed, and all the snow has melted. Finished 2 times.",
+    ]
+
+    // A reload starts the frames' clock again.
+    Frames.due = 0
+    tab.reload()
+  }
+
+  for (spoiled, next) in [(Day.second, Day.third), (:fourth, :first)] {
+    choose(tab, spoiled)
+    spoil(tab)
+    expect tab.is_visible("Tap for Day {next.number()}")
+    tab.press("space")
+    expect_window_of(tab, :day(next))
+  }
+
+  choose(tab, :fourth)
+  dress_perfectly(tab, :day(:fourth))
+  tab.press("space")
+  expect_window_of(tab, :day(:fifth))
+}
+
+test "saves from before the Sale keep their shops, and open no more days" {
+  tab = open_game(rate: 4)
+  for index, shop in Shop.all {
+    tab.store_file("panels/{index}", saved_triumph(shop.name).bytes)
+  }
+
+  expect words_in_cathedral(tab)[0] == "8 panels. 8 of 8 shops and 0 of 16 days perfectly dressed."
+  expect tab.count(css(".shop .lit")) == 24 and open_days(tab) == [0, 0, 0]
+}
+
+test "a day is chosen by a fresh key and not a held one, and then the button has the focus" {
+  tab = open_game(rate: 4)
+  tab.focus("Spring Sale")
+  tab.key_down("enter")
+  tab.key_repeat("enter")
+  tab.key_up("enter")
+  expect tab.is_focused("Day 1, Thimble & Daughters")
+  for key in ["tab", "tab", each("enter", "space")] { tab.press(key) }
+  expect_window_of(tab, :day(:third))
+  expect tab.is_focused(css(".pull")) and not is_button_down(tab)
+  tab.press("r")
+  tab.press_in("Spring Sale", "enter")
+  expect tab.is_focused("Day 3, Rung & Rung")
+}
+
+test "all sixteen days fit an upright phone, and are large enough for a finger" {
+  set_time_limit(120s)
+  (width, height) = each((320, 568), (390, 800))
+  tab = open_on_phone()
+  tab.resize(width, height)
+  tab.tap("Spring Sale")
+  frame = tab.bounding_box(css("dialog"))
+  expect frame.x >= 0 and frame.x + frame.width <= F64(width)
+  expect frame.y >= 0 and frame.y + frame.height <= F64(height)
+  boxes = tab.bounding_boxes(css(".day"))
+  expect boxes.size == 16 and not tab.overflows_horizontally(css("dialog"))
+  for box in boxes {
+    expect min(box.width, box.height) >= 44 and box.y + box.height <= frame.y + frame.height
+  }
+
+  tab.tap("Day 2, The Jubilee Stores")
+  expect_window_of(tab, :day(:second))
+  expect tab.count(css("dialog")) == 0 and not is_button_down(tab)
 }

@@ -55,8 +55,8 @@ pub view Cathedral(collection: Collection, on.close) {
   </dialog.Dialog>
 }
 
-// The way out gets the focus as the cathedral opens, when a key may still be down.
-fn ignore_held_key(event: KeyEvent) {
+// A button gets the focus as its dialog opens, when a key may still be down.
+pub fn ignore_held_key(event: KeyEvent) {
   if event.repeat and event.key is " " | "Enter" { event.prevent_default() }
 }
 

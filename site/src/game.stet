@@ -14,7 +14,10 @@ pub live current_venue = @session.venue
 
 pub live next_venue = saves.collection.venue_after(@current_venue)
 
-pub var is_in_cathedral = false
+// The window waits while one of these is open in front of it.
+pub type Overlay = cathedral | day_list
+
+pub var overlay: Overlay? = none
 
 // The button stays down until the last key or finger has left it.
 var holders = Set<Holder>()
@@ -70,15 +73,15 @@ fn drop_everything() {
 fn move_on() {
   is_last = @session.venue.leads_to_cathedral()
   visit(@next_venue)
-  if is_last { enter_cathedral() }
+  if is_last { open(:cathedral) }
 }
 
-pub fn enter_cathedral() {
+pub fn open(chosen: Overlay) {
   drop_everything()
-  @is_in_cathedral = true
+  @overlay = chosen
 }
 
-pub fn leave_cathedral() { @is_in_cathedral = false }
+pub fn close_overlay() { @overlay = none }
 
 fn begin(take session: Session) {
   @holders.swap_remove(:bare_click)
@@ -99,7 +102,7 @@ pub fn start_clock(now_ms: F64) { @last_frame_ms = now_ms }
 pub fn advance_to(now_ms: F64) {
   elapsed_ms = now_ms - @last_frame_ms
   @last_frame_ms = now_ms
-  if @is_in_cathedral { return }
+  if @overlay is not none { return }
   before = copy @session
   @session.advance(elapsed_ms)
   if @session.display.dresser is :fallen(_) { let_go(:bare_click, now_ms) }

@@ -24,16 +24,28 @@ view Street() {
         aria-label={shop.sign}
         data-tip={shop.sign}
         aria-description="{candles} of 3 candles"
-        aria-current={game.session.venue == :shop(shop)}
+        aria-current={game.current_venue == :shop(shop)}
         on.click={game.visit(:shop(shop))}
       >
         "{Int(shop) + 1}"
-        <span class="candles">
-          for candle in 0..3 { <span class.lit={candle < candles}></span> }
-        </span>
+        <Candles lit={candles}/>
       </button>
     }
+    <button
+      class="shop sale plain"
+      aria-haspopup="dialog"
+      aria-current={game.current_venue is :day(_)}
+      on.click={game.open(:day_list)}
+    >
+      "Spring Sale"
+    </button>
   </nav>
+}
+
+pub view Candles(lit: Int) {
+  <span class="candles">
+    for candle in 0..3 { <span class.lit={candle < lit}></span> }
+  </span>
 }
 
 view Tools() {
@@ -50,7 +62,7 @@ view Tools() {
     <button class="ghost" on.click={game.demonstrate()}>
       <Icon name={icons.eye}/><span>"Show me"</span>
     </button>
-    <button class="ghost" on.click={game.enter_cathedral()}>
+    <button class="ghost" on.click={game.open(:cathedral)}>
       <Icon name={icons.church}/><span>"Cathedral"</span>
     </button>
     <button
