@@ -122,11 +122,12 @@ canvas { display: block; aspect-ratio: 1280 / 780; height: auto; border-radius: 
   justify-content: space-between;
   gap: 1rem;
   width: min(100%, 62rem);
-  height: 4.6rem;
+  min-height: 4.6rem;
   margin-inline: auto;
   padding-inline: 1.25rem;
 }
 .play footer p { margin: 0; font-size: 1.25rem; font-style: italic; line-height: 1.2 }
+.play footer p.long { font-size: clamp(0.8rem, 4vmin, 1rem) }
 
 .pull {
   flex: none;
@@ -149,8 +150,8 @@ canvas { display: block; aspect-ratio: 1280 / 780; height: auto; border-radius: 
 /* An upright phone has room to spare below the window, so the button takes it. */
 @media (max-width: 56rem) and (orientation: portrait) {
   main > header { grid-template-columns: minmax(0, 1fr); justify-items: center; padding: 1rem 0.25rem }
-  .play { grid-template-rows: minmax(0, calc(100vw * 780 / 1280)) minmax(15rem, 1fr) }
-  .play footer { flex-direction: column; height: auto; padding-block: 1rem 2rem; text-align: center }
+  .play { grid-template-rows: minmax(0, calc(100vw * 780 / 1280)) minmax(min-content, 1fr) }
+  .play footer { flex-direction: column; min-height: 15rem; padding-block: 1rem 2rem; text-align: center }
   .pull { width: 100%; height: min(8rem, 16dvh); font-size: 1.6rem }
 }
 
@@ -173,7 +174,7 @@ canvas { display: block; aspect-ratio: 1280 / 780; height: auto; border-radius: 
   .shop { width: 2rem; height: 2.2rem }
   .day-list ol { grid-template-columns: repeat(8, minmax(0, 1fr)) }
   .play { grid-template: minmax(0, 1fr) / minmax(0, 1fr) 12rem }
-  .play footer { flex-direction: column; height: auto; padding: 0.6rem }
+  .play footer { flex-direction: column; padding: 0.6rem }
   .play footer p { font-size: 1rem }
   .pull { width: 100%; height: 5rem; font-size: 1rem }
 }

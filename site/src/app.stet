@@ -17,6 +17,9 @@ type Shortcut = start_again
 
 const commands = [shortcuts.Command { id: Shortcut.start_again, label: "Start again", keys: "r" }]
 
+// Words that are longer than this, as an account with advice can be, are set smaller.
+const long_caption = 130
+
 var listener = shortcuts.Listener()
 
 fn animate(canvas: HTMLCanvasElement) {
@@ -84,7 +87,8 @@ view Page() {
         ></canvas>
       </div>
       <footer>
-        <p role="status">{coach.caption(game.session)}</p>
+        caption = coach.caption(game.session)
+        <p role="status" class.long={caption.size > long_caption}>{caption}</p>
         <button
           id="pull"
           class="pull"

@@ -171,8 +171,10 @@ test "the page fits a phone either way up, and a small window" {
 
 test "every control is on the screen and clear of the others, from a small phone up" {
   set_time_limit(120s)
-  tab = open_game(rate: 4)
-  height = each(320, 480, 500, 568, 800, 900)
+  expect_all_to_fit(open_game(rate: 4), each(320, 480, 500, 568, 800, 900))
+}
+
+fn expect_all_to_fit(tab: BrowserTab, height: Size) {
   for width in [320, 360, 480, 520, 568, 600, 640, 700, 768, 840, 896, 1280] {
     if width < 568 and height < 568 { continue }
     tab.resize(width, height)
@@ -814,12 +816,12 @@ fn expect_window_of(tab: BrowserTab, venue: Venue) {
   expect tab.name_of(css(".stage canvas")) == "The window of {venue.sign()}"
 }
 
-// Makes the master's pulls with Space, in a window that has just opened, and waits for the panel.
+// Makes these pulls with Space, in a window that has just opened, and waits for the panel.
 // A twin of the page's session says how long the catches have held the picture still.
-fn dress_perfectly(tab: BrowserTab, venue: Venue) {
+fn play_out(tab: BrowserTab, venue: Venue, pulls: [Pull]) {
   expect_window_of(tab, venue)
   var twin = Session(venue)
-  var flips = master.pulls_for(venue).flat_map(due => [due.press, due.release])
+  var flips = pulls.flat_map(due => [due.press, due.release])
   while not twin.has_panel_set() {
     var waited_ms = 0
     if flips.first() is some(tick) and tick < twin.display.tick + 15 {
@@ -837,7 +839,10 @@ fn dress_perfectly(tab: BrowserTab, venue: Venue) {
     wait(Duration.from_ms(250 - waited_ms))
     twin.advance(250)
   }
+}
 
+fn dress_perfectly(tab: BrowserTab, venue: Venue) {
+  play_out(tab, venue, master.pulls_for(venue))
   expect caption(tab) == "Perfectly dressed, and all the snow has melted."
 }
 
@@ -972,4 +977,28 @@ test "all sixteen days fit an upright phone, and are large enough for a finger" 
   tab.tap("Day 2, The Jubilee Stores")
   expect_window_of(tab, :day(:second))
   expect tab.count(css("dialog")) == 0 and not is_button_down(tab)
+}
+
+test "the longest words, with their advice, fit every screen"
+    with Frames = ChosenFrames { first_gap: 250, gap: 250 } {
+  set_time_limit(5m)
+  tab = open_game(rate: 4)
+  for day in Day.all {
+    panel = Panel { shop: day.host(), day, outfits: [Outfit { wool_rows: 0, patches: 6 }] }
+    tab.store_file("panels/{day.name}", json.encode(panel).bytes)
+  }
+
+  choose(tab, Day.all.max_by(day => day.hint.size) else panic("no days"))
+  for height in [320, 500, 568] { expect_all_to_fit(tab, height) }
+
+  // These pulls make every kind of mistake, and catch everything.
+  choose(tab, :sixteenth)
+  play_out(tab, :day(:sixteenth), [
+    Pull { press: 8, release: 243 },
+    Pull { press: 459, release: 579 },
+    Pull { press: 857, release: 1057 },
+  ])
+  expect caption(tab).size == 254
+    and caption(tab).ends_with("On pull 1, you pressed 2.2 s too early.")
+  for height in [320, 500, 568, 800] { expect_all_to_fit(tab, height) }
 }

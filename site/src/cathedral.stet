@@ -30,9 +30,7 @@ pub view Cathedral(collection: Collection, on.close) {
     <header>
       <hgroup>
         <h2>"The Cathedral"</h2>
-        <p>
-          "{collection.panels.size.with_noun("panel", "panels")}. {tidings(collection)}"
-        </p>
+        <p>"{collection.panels.size.with_noun("panel", "panels")}. {tidings(collection)}"</p>
       </hgroup>
       <button on.click={on.close()} on.keydown={ignore_held_key(event)}>
         "Back to the street"
