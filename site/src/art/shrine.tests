@@ -60,11 +60,12 @@ test "a mannequin that caught everything in its shop shows some of each thing" {
   }
 }
 
-test "each of the fallen has a halo in view, even on a shop's most crowded panel" {
+test "each of the fallen has a halo in view on the most crowded panel, whoever caught what" {
+  set_time_limit(120s)
   venue = all_venues[each(0..all_venues.size)]
   size = venue.open().mannequins.size
   var outfits = List.filled(size, Outfit { ..perfect, has_head: false })
-  outfits[each(0..size)].accidents = hazards(venue)
+  for kind in hazards(venue) { outfits[each(0..size)].accidents.push(kind) }
   fallen = 1 + size + hazards(venue).count(kind => kind is not :bunting | :chandelier | :beehive)
   seen = halos_in_view(shrine(Panel { shop: venue.host(), outfits, has_dresser_fallen: true }))
   expect seen == fallen

@@ -17,9 +17,9 @@ fn hang(kind: Kind) -> Hang {
     :trousers => Hang { place: (-8, -218), tilt: 104, size: 0.62 }
     :cake => Hang { place: (-46, -236), tilt: -28 }
     :goose => Hang { place: (30, -134), tilt: 14 }
-    :tuba => Hang { place: (-36, -140), tilt: -58 }
+    :tuba => Hang { place: (-22, -112), tilt: -30 }
     :chandelier => Hang { place: (0, -74), tilt: -7, size: 1.5 }
-    :cat => Hang { place: (-52, -96), tilt: -24 }
+    :cat => Hang { place: (-44, -92), tilt: -10 }
     :beehive => Hang { place: (52, -226), tilt: 24, size: 0.9 }
     :silk | :remnant | :thread => Hang { place: (0, -200), tilt: 0 }
   }
