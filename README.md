@@ -1,6 +1,6 @@
 # Unwinding Winter
 
-A one-button game in stained glass. Hold the button to unravel a mannequin's sweater. Let go, and it spins back, winding on whatever is passing its hand. With luck that's the spring silk, and not a ladder, a goose or the manager's trousers. There are eight shops, and every window that you finish becomes a cathedral panel, with halos for the fallen.
+A one-button game in stained glass. Hold the button to unravel a mannequin's sweater. Let go, and it spins back, winding on whatever is passing its hand. With luck that's the spring silk, and not a ladder, a goose or the manager's trousers. There are eight shops and then the Spring Sale's sixteen days, and every window that you finish becomes a cathedral panel, with halos for the fallen.
 
 It's written in Stet, whose pages are experimental, and has been tried only in Chromium.
 
@@ -12,12 +12,12 @@ It's written in Stet, whose pages are experimental, and has been tried only in C
 ## How to play
 
 - **The button** is Space, or a mouse or a finger anywhere on the window.
-- **A bare click,** with no key or pointer behind it, as some assistive tools send, begins a pull when the dresser is ready, and the next lets go. That hold also ends when the thread snaps, the window starts again or changes, the Cathedral opens or you leave the tab. At any other time it's a tap, and so it takes over from "Show me".
+- **A bare click,** with no key or pointer behind it, as some assistive tools send, begins a pull when the dresser is ready, and the next lets go. That hold also ends when the thread snaps, the window starts again or changes, the Cathedral or the list of days opens, or you leave the tab. At any other time it's a tap, and so it takes over from "Show me".
 - **The arch** over a mannequin shows your pull. White leaves wool on, green is right, and red sends the head next door. Hold on for longer still, and the thread snaps. A quick tap only takes up the slack.
 - **The ring** is the hand's reach. It's red when anything but silk is inside. With only silk, the ring that you're at is green if letting go now, from anywhere in the arch's green, would perfectly dress that mannequin and all that it goes on to spin. Otherwise it's amber and dashed, as when the silk is leaving or something else is coming. That's a promise until something goes wrong. A ring further down a row is green for any silk alone, and promises nothing.
 - **The hand** catches only the middle of a prop, so it may graze the edge of the bunting or the tuba and spare you.
 - **In a row,** a spinning mannequin snags the next one's thread, winds it with the turns it has left, and lets it go.
-- **On a panel,** tap for the next shop or hold to try again. Its three candles are for a true pull, a whole dress and catching nothing else.
+- **On a panel,** tap for the next window or hold to try again. Its three candles are for a true pull, a whole dress and catching nothing else.
 
 "Show me" plays the window perfectly and hands it back, and earns no panel. R starts the window again. The Cathedral keeps your panels in this browser, and saves any of them as a picture. Windows that turn out just alike share a panel, which moves to the front and says how many times it was finished. A panel in the older kind of save counts as one finish. Panels are shown twelve at a time, and the last "Show older panels" hands the focus to the first Save button that it shows.
 
@@ -36,10 +36,10 @@ Times are rounded up to a tenth, and moving the press or the release by that muc
 
 The Sale has Days 1 to 16, hosted by the eight shops in order, twice over. Each has its own sign and hint, and is the same on every visit. Every rule and control of the shops applies to the days.
 
-- No two windows in the game have both the same grouping of mannequins and the same kinds of prop. Every day has at least two props to avoid besides the partner, and each can be caught.
+- No two windows in the game have both the same grouping of mannequins and the same kinds of prop. Every day has at least two props to avoid besides the partner, and each can be caught. The cat and the beehive come only to the Sale.
 - From Day 5, a perfect window takes at least two pulls. Four days or more mix a row with another pull, and three or more take three pulls. From Day 13, some pull's ring is never green for over 0.6 s at a time.
 - Until something goes wrong, every pull's good presses come in stretches of 0.5 s or more, at least every 9 s. A day's first stretch begins 1 to 4 s in.
-- Days 1 to 3 are open from the start, and each different day that you dress perfectly opens one more. "Spring Sale" lists the days with their best candles.
+- Days 1 to 3 are open from the start, and each different day that you dress perfectly opens one more. "Spring Sale" lists the days with their best candles, and the window waits while that list is open.
 - A tap on a day's panel goes to the next day or, if that's shut, to the first day that isn't yet perfect. After the street's last shop comes the Cathedral, then Day 1. After Day 16 comes the Cathedral, then the first shop.
 - A day shares no panel or candle with its shop or another day. The Cathedral's heading counts perfect shops and perfect days.
 
@@ -53,23 +53,33 @@ The proofs are about calls that return. That nothing panics is only tested. No p
 
 **It catches only what it visibly touches.**
 - Proved: whatever is caught on a tick has a point in common with the hand on that tick. There the hand is a disc, and a prop is a rectangle. However long a frame takes, the session stops at the tick of a catch.
-- Tested, of the rules: how large the hand and the props are and where they are at each tick, that what's caught is one of the shop's props or a neighbor's thread, and that an open hand on something loose always makes a catch.
-- Tested, of the picture: each prop's glass covers its rectangle, and the ring runs along the edge of the hand's reach, in the right color. At a catch, nothing but faint light is painted over the hand and what it touches. That reads the whole frame, with the facade, the street and the flying heads, over a sample of plays in every shop.
+- Tested, of the rules: how large the hand and the props are and where they are at each tick, that what's caught is one of the window's props or a neighbor's thread, and that an open hand on something loose always makes a catch.
+- Tested, of the picture: each prop's glass covers its rectangle, and the ring runs along the edge of the hand's reach, in the right color. At a catch, nothing but faint light is painted over the hand and what it touches. That reads the whole frame, with the facade, the street and the flying heads, over a sample of plays in every window.
 - Tested, of the canvas: the open hand is where the rules have it on every frame, and so at every catch, in plays at 4, 10 and 50 frames a second.
 
 **Every window can be dressed perfectly with the one button.**
-- Proved: perfect means that every mannequin has its head, no wool, all six patches and no accident. site/src/master.stet has the presses for each shop, and the compiler plays them to a perfect panel in three ways: tick by tick, through a session's button at 60 frames a second, and as "Show me" at that rate.
-- Tested: that those presses work 150 ms early or late, that the chance comes round again, that "Show me" works at other frame rates, and that the first and last shops can be won through the page itself.
+- Proved: perfect means that every mannequin has its head, no wool, all six patches and no accident. site/src/master.stet has the presses for each shop and day, and the compiler plays them to a perfect panel in three ways: tick by tick, through a session's button at 60 frames a second, and as "Show me" at that rate.
+- Tested: that those presses work 150 ms early or late, that the chance comes round again, that "Show me" works at other frame rates, and that Space alone wins all 24 windows, in order, through the page itself.
 
 **Letting go on two greens never spoils a window that has no mistake so far.**
-- Tested, for every tick to press and every tick to let go, in the 18 seconds after which each shop repeats: the dresser's ring is green just when it has only silk and every pull in the arch's green ends perfectly. The green times are written out in site/src/shops.stet, and that test lists any that a change makes wrong.
+- Tested, for every tick to press and every tick to let go, in the 18 seconds after which each window repeats: the dresser's ring is green just when it has only silk and every pull in the arch's green ends perfectly. The green times are written out in site/src/shops.stet and sale.stet, and that test lists any that a change makes wrong.
 - Tested: that letting go changes no ring, that only amber is dashed, and that the first shop says "Let go!" just when both are green.
 - The promise is about the tick at which you let go. The picture can be up to a frame behind that.
 
+**Advice is true.**
+- Proved, given when the arch and the ring are green, and when the dresser was ready, pressed and let go: the press is blamed just when it wasn't good. Moving it by the advice makes it good, and moving a release by the advice lands on two greens. The advice is never a whole tenth further than the nearest such press or release.
+- Tested: finding those times, choosing the pull, that a tie is early, and the words. For every tick to press in 18 seconds, at every pull of every window, three holds are compared with a model that finds good presses by playing them.
+- Times leave out the moments when the picture holds still for a catch.
+
+**Every day can be reached.**
+- Proved, given the finishes: the open days are the first three, and one more for each day that has a perfect finish. No finish shuts a day, and a day is open once all before it are perfect. A tap never leads to a shut day, and from Days 1 to 15 it leads to the next or, if that's shut, to the first that isn't perfect.
+- Tested: where a tap leads from a shop or from Day 16, when the Cathedral comes, the heading's counts, that the list offers just the open days and fits a phone, and that they survive a reload.
+- Tested, of every day: its props, its pulls, its briefest green and its stretches of good presses. Nor does a perfect pull bring the dresser to the next with under half a second of a stretch left.
+
 **Every finished window becomes a panel, accidents included, with halos for the fallen.**
 - Proved: too little pull always leaves wool, and too much always costs the head once it's let go. An outfit has every accident that its mannequin caught, and no silk or prop that it didn't. Any silk that was wound on shows, to within a patch of its share of a dress. No tick forgets a catch or the dresser's fall, and the panel has every outfit and that fall. Each candle is earned just when no mannequin has its fault, and only a perfect window has three.
-- Proved: given the finishes in order, each has a panel, no panel hangs twice, the last one finished is at the front, and each finish is counted once. A shop's candles are those of its best panel. Reading the finishes from storage, and showing their order and counts, are only tested.
-- Tested: when the thread snaps, the count of candles, the titles and captions, and that each outfit, accident and halo is drawn on the panel. Also that the page saves the panel once, even from two tabs at the same moment, puts it first even if the clock has been set back, and keeps it through a reload, a spell of full storage, and the loss of local storage that a crash can cause.
+- Proved: given the finishes in order, each has a panel, no panel hangs twice, the last one finished is at the front, and each finish is counted once. A shop's or a day's candles are those of its own best panel. Reading the finishes from storage, and showing their order and counts, are only tested.
+- Tested: when the thread snaps, the count of candles, the titles and captions, and that each outfit, accident and halo is drawn on the panel, with the name of its shop and any day. Also that the page saves the panel once, even from two tabs at the same moment, puts it first even if the clock has been set back, and keeps it through a reload, a spell of full storage, and the loss of local storage that a crash can cause.
 - Checked at run time: a saved panel is shown only if it has an outfit, with its wool and patches in range. One that can't be read stays in storage and hides no other, which is tested.
 
 **Each patch of spring color throws light that melts the snow.**
@@ -84,9 +94,9 @@ It's all in site/src.
 
 | Part | Files |
 |-|-|
-| The rules, in whole numbers and fixed ticks | stage, spring, props, mannequin, outfit, display, shops, master, snow, panel, collection |
-| Real time, words and noises, as plain values | session, button, coach, noises, score |
+| The rules, in whole numbers and fixed ticks | stage, spring, props, mannequin, outfit, display, shops, sale, venues, master, timing, snow, panel, collection |
+| Real time, words and noises, as plain values | session, button, coach, advice, noises, score |
 | The pictures, as lists of panes | art/, where frame puts a window's layers in order |
-| The browser | app, top_bar, cathedral, game, frames, saves, screen, painter, speaker |
+| The browser | app, top_bar, cathedral, day_list, game, frames, saves, screen, painter, speaker |
 
-It uses Stet's look, icons, dialog, tooltips and shortcuts. The one button doesn't go through shortcuts, which reports a press but not its release.
+It uses Stet's look, icons, dialog, tooltips and shortcuts. The one button doesn't go through shortcuts, which reports a press but not its release. The list of days is a dialog of buttons and not a menu, since it has to stop the game and show all sixteen at once on a phone.
