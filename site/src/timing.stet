@@ -43,13 +43,6 @@ proof fn good_presses_are_one_stretch(timing: Timing, press: Int) {
   spec along = last_start.floor_mod(ring.lap)
   claim is_good(timing, press) == (along <= ring.length() + timing.longest - timing.shortest - 35)
 
-  prove every hold in timing.shortest..=timing.longest {
-    moved = along + hold + 17 - timing.longest
-    has_two_greens(timing, press, press + hold) == (0 <= moved < ring.length() or moved >= ring.lap)
-  } by {
-    moves_round_the_lap(last_start, press + hold - ring.from, ring.lap)
-  }
-
   spec first = max(timing.shortest, timing.longest - 17 - along)
   if along <= ring.length() + timing.longest - timing.shortest - 35 {
     prove every more in 0..18 { has_two_greens(timing, press, press + first + more) }
