@@ -17,11 +17,12 @@ It's written in Stet, whose pages are experimental, and has been tried only in C
 - **The ring** is the hand's reach. It's red when anything but silk is inside. With only silk, the ring that you're at is green if letting go now, from anywhere in the arch's green, would perfectly dress that mannequin and all that it goes on to spin. Otherwise it's amber and dashed, as when the silk is leaving or something else is coming. That's a promise until something goes wrong. A ring further down a row is green for any silk alone, and promises nothing.
 - **The hand** catches only the middle of a prop, so it may graze the edge of the bunting or the tuba and spare you.
 - **In a row,** a spinning mannequin snags the next one's thread, winds it with the turns it has left, and lets it go.
+- **Once no pull is left,** a fresh press skips to the panel, and the button says "Tap to skip". That press does nothing else, however long it's held, and a button that's still down from a snapped thread doesn't skip. The window turns out just as if you'd waited, and of the skipped noises you hear only the panel's music.
 - **On a panel,** tap for the next window or hold to try again. Its three candles are for a true pull, a whole dress and catching nothing else.
 
 "Show me" plays the window perfectly and hands it back, and earns no panel. R starts the window again. The Cathedral keeps your panels in this browser, and saves any of them as a picture. Windows that turn out just alike share a panel, which moves to the front and says how many times it was finished. A panel in the older kind of save counts as one finish. Panels are shown twelve at a time, and the last "Show older panels" hands the focus to the first Save button that it shows.
 
-Every panel's picture names its shop, and any day. The fallen dresser's head stays in view. The button stops saying "Hold to pull" once no pull is left, which in a row is as soon as you've let go.
+Every panel's picture names its shop, and any day. There the chandelier doesn't hide the cat, and the fallen manager lies clear of the partner. The fallen dresser's head stays in view. The button stops saying "Hold to pull" once no pull is left, which in a row is as soon as you've let go.
 
 ## Advice
 
