@@ -3,18 +3,32 @@
 
 type Change { at_ms: F64, was_held: Bool }
 
-pub type Button { pub readonly is_held: Bool, changes: List<Change> = [] }
+pub type Button {
+  pub readonly is_held: Bool,
+  changes: List<Change> = [],
+  // The presses that no tick has reached yet. One can be too short for any tick to see it held.
+  pub readonly presses_ms: List<F64> = [],
+}
 
 pub fn Button.new(is_held: Bool = false) -> Button { Button { is_held } }
 
 pub fn Button.set(edit self, is_held: Bool, at_ms: F64) {
   @changes.push(Change { at_ms, was_held: @is_held })
+  if is_held and not @is_held { @presses_ms.push(at_ms) }
   @is_held = is_held
 }
 
 pub fn Button.begin_frame(edit self, elapsed_ms: F64) {
   @changes.retain(change => change.at_ms > 0)
   for edit change in @changes { change.at_ms -= elapsed_ms }
+  @presses_ms = @presses_ms.map(at_ms => at_ms - elapsed_ms)
+}
+
+// Whether it went down by then. Each press is reported just once.
+pub fn Button.take_press(edit self, by_ms: F64) -> Bool {
+  waiting = @presses_ms.size
+  @presses_ms.retain(at_ms => at_ms > by_ms)
+  @presses_ms.size < waiting
 }
 
 pub fn Button.was_held_at(self, at_ms: F64) -> Bool {

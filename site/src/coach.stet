@@ -44,7 +44,7 @@ fn is_perfect_after(take display: Display, pull: Pull) -> Bool {
 pub fn button_words(session: Session, next: Venue) -> (Text, Str) {
   if session.is_demonstration { return ("Watch the button", "or tap to take over") }
   if session.display.has_pull_left() { return ("Hold to pull", "Space, mouse or finger") }
-  if not session.is_frozen() { return ("No pull is left", "Wait for the panel") }
+  if session.can_skip() { return ("No pull is left", "Tap to skip") }
   if not session.has_panel_set() { return ("The glass is setting", "Hold to try again") }
   place: Text = match next {
     _ if session.venue.leads_to_cathedral() => "the cathedral"

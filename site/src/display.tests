@@ -130,3 +130,21 @@ test "any play in any window ends, and an open hand takes just what's there to t
     expect display.mannequins.count(mannequin => mannequin.spring.phase == :spinning_back) <= 1
   }
 }
+
+// A skip leans on this, since it plays on with the button up until the window is finished.
+test "once no pull is left the button changes nothing, however long each pull was" {
+  set_time_limit(120s)
+  venue = all_venues[each(0..all_venues.size)]
+  for hold in 13..=300 {
+    var display = venue.open()
+    while display.has_pull_left() { display.step(display.dresser != :pulling(hold)) }
+    var held = copy display
+    while not display.is_finished() {
+      expect display.dresser is :watching | :fallen(_)
+      display.step(false)
+      held.step(true)
+    }
+
+    expect held == display
+  }
+}

@@ -1,7 +1,7 @@
-fn heard(press: Int, release: Int) -> List<Noise> {
+fn heard(press: Int, release: Int, skip: Int? = none) -> List<Noise> {
   var session = Session(:shop(:thimble)), all = List<Noise>()
   for frame in 0..120 {
-    if frame == press { session.press() }
+    if frame == press or frame == skip { session.press() }
     if frame == release { _ = session.release() }
     before = copy session
     session.advance(100)
@@ -20,4 +20,9 @@ test "a perfect window plays a scale and a hallelujah" {
 
 test "each crash is heard once" {
   expect heard(40, 119) == [:wool_gone, :thud, :twang, :pop, :china, :lament]
+}
+
+test "after a skip there's only the panel's music, once" {
+  expect heard(25, 50, skip: 51) == [:wool_gone, :caught(:silk), :twang, :hallelujah]
+  expect heard(40, 76, skip: 77) == [:wool_gone, :twang, :pop, :lament]
 }

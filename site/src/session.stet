@@ -60,6 +60,10 @@ pub fn Session.has_panel_set(self) -> Bool { is_set_after(@frozen_for()) }
 
 fn is_set_after(frozen_for: Int?) -> Bool { frozen_for is some(ticks) and ticks >= freezing_ticks }
 
+pub fn Session.can_skip(self) -> Bool {
+  not @is_demonstration and not @display.has_pull_left() and not @is_frozen()
+}
+
 pub fn Session.panel(self) -> Panel { Panel.of(@venue, @display) }
 
 // `after_ms` is how long after the latest frame it happened.
@@ -101,17 +105,31 @@ pub fn Session.advance(edit self, elapsed_ms: F64) {
     invariant are_new_catches_at(old @display, @display, none)
 
     @spare_ms -= tick_ms
+    at_ms = -@spare_ms * stretch
+
+    // A press is judged at its own tick, since the last pull may have ended earlier in this frame.
+    if @button.take_press(at_ms) and @can_skip() {
+      @skip_to_panel()
+      return
+    }
+
     if @pause > 0 {
       @pause -= 1
       continue
     }
 
-    @step(@button.was_held_at(-@spare_ms * stretch))
+    @step(@button.was_held_at(at_ms))
     if @pause > 0 {
       @spare_ms = min(@spare_ms, tick_ms / 2)
       return
     }
   }
+}
+
+// It plays every tick that waiting would have, so the window turns out the same.
+fn Session.skip_to_panel(edit self) {
+  while not @is_frozen() { @step(false) }
+  @pause = 0
 }
 
 fn Session.step(edit self, is_held: Bool) {

@@ -196,3 +196,122 @@ test "a mannequin is spun by when the button was held, wherever the frames fall"
   session = played_in_frames(venue, flips, frames.map(gap => F64(gap)))
   expect session.display.mannequins[0] == model.mannequins[0]
 }
+
+fn tap(edit session: Session, after_ms: F64 = 0) {
+  session.press(after_ms: after_ms)
+  expect not session.release(after_ms: after_ms)
+}
+
+// Makes each pull after `wait` ticks, and holds it for `hold` or until it snaps.
+fn after_last_pull(venue: Venue, wait: Int, hold: Int) -> Session {
+  var session = Session(venue)
+  while session.display.has_pull_left() {
+    if session.display.dresser == :ready {
+      for _ in 0..wait { session.advance(tick_ms) }
+      session.press()
+      for _ in 0..hold { session.advance(tick_ms) }
+      _ = session.release()
+    }
+
+    session.advance(tick_ms)
+  }
+
+  session
+}
+
+type Wait = Int where 0 <= it < 540
+type Hold = Int where 13 <= it <= 330
+
+test "a tap at any time after the last pull gives just the window that waiting would have" (
+  venue: Venue,
+  wait: Wait,
+  hold: Hold,
+) {
+  set_time_limit(120s)
+  var waited = after_last_pull(venue, wait, hold), skipped = List<Session>(), frame = 0
+  while not waited.is_frozen() {
+    if frame % 13 == wait % 13 {
+      var tapped = copy waited
+      tap(edit tapped)
+      tapped.advance(tick_ms)
+      skipped.push(tapped)
+    }
+
+    waited.advance(tick_ms)
+    frame += 1
+  }
+
+  for tapped in skipped {
+    expect tapped.frozen_for() == 0
+    expect (tapped.display, tapped.snow) == (waited.display, waited.snow)
+    expect (tapped.panel(), coach.caption(tapped)) == (waited.panel(), coach.caption(waited))
+  }
+}
+
+test "a tap skips just when no pull is left and the button says so, even in a catch's pause" {
+  set_time_limit(120s)
+  venue = all_venues[each(0..all_venues.size)]
+  var session = Session(venue), skips = List<Bool>(), frames_with_work = 0
+  while session.frozen_for() is none and session.ticks_since_finish < 5 {
+    var tapped = copy session
+    tap(edit tapped)
+    tapped.advance(tick_ms)
+    skips.push(tapped.is_frozen())
+    expect tapped.is_frozen() == (coach.button_words(session, venue).1 == "Tap to skip")
+    if session.display.dresser is :pulling(_) { frames_with_work = skips.size }
+    if session.display.dresser == :ready { session.press() }
+    if session.display.dresser == :pulling(170) { _ = session.release() }
+    session.advance(tick_ms)
+  }
+
+  for frame, has_skipped in skips { expect has_skipped == (frame >= frames_with_work) }
+}
+
+test "the glass takes its usual time to set after a skip" {
+  var session = after_last_pull(:shop(:emporium), 0, 170)
+  tap(edit session)
+  for _ in 0..45 { session.advance(tick_ms) }
+  expect session.is_frozen() and not session.has_panel_set()
+  session.advance(tick_ms)
+  expect session.has_panel_set()
+}
+
+test "the press that skips neither tries again nor goes on, however long it's held" {
+  var session = after_last_pull(:shop(:rung), 0, 100)
+  session.press()
+  run(edit session, each(1, 30))
+  expect session.has_panel_set() and not session.release()
+  session.press()
+  expect session.release()
+}
+
+test "a button that's still down from a snapped thread doesn't skip" {
+  var session = Session(:shop(:thimble))
+  session.press()
+  while session.display.has_pull_left() { session.advance(tick_ms) }
+  if each(false, true) { session.press() }
+  run(edit session, 1)
+  expect session.display.has_dresser_fallen and not session.display.is_finished()
+  _ = session.release()
+  run(edit session, 1)
+  expect not session.is_frozen()
+}
+
+test "a press counts from its own moment, even in the same frame as the last pull's end" {
+  // The stall is played in a quarter of the time, so its pull is a short one.
+  (gaps, flips): (List<F64>, List<F64>) = each(
+    ([250.0, 250.0], [0.0, 300.0, 350.0, 350.0]),
+    ([250.0, 1000.0], [0.0, 450.0, 650.0, 700.0]),
+  )
+  skipped = played_in_frames(:shop(:thimble), flips, gaps)
+  var waited = played_in_frames(:shop(:thimble), flips[..2], gaps)
+  expect skipped.is_frozen() and not waited.is_frozen()
+  run(edit waited, 5)
+  expect skipped.display == waited.display
+}
+
+test "a press from before the last pull's end isn't saved up to skip with" {
+  // The button bounces between two ticks, and is then let go in the same frame.
+  session = played_in_frames(:shop(:thimble), [0, 302, 304, 400], [250, 250, 250])
+  expect not session.display.has_pull_left() and not session.is_frozen()
+}
