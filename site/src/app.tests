@@ -609,10 +609,12 @@ test "every kind of press counts once at every stage, and only a bare click on a
   pull(tab, 0s, 500ms)
   wait(250ms)
   expect caption(tab).starts_with("It spins back")
-  for next_stage in [hasty, "The glass is setting", "Tap for the next shop"] {
+  expect becomes_true(3s, () => tab.is_visible(hasty))
+  for (next_stage, delay) in [("The glass is setting", 250ms), ("Tap for the next shop", 750ms)] {
     tap_with(tab, input)
     expect not is_button_down(tab)
-    expect becomes_true(3s, () => tab.is_visible(next_stage))
+    wait(delay)
+    expect tab.is_visible(next_stage)
   }
 
   tap_with(tab, input)
@@ -1001,4 +1003,139 @@ test "the longest words, with their advice, fit every screen"
   expect caption(tab).size == 254
     and caption(tab).ends_with("On pull 1, you pressed 2.2 s too early.")
   for height in [320, 500, 568, 800] { expect_all_to_fit(tab, height) }
+}
+
+fn button_words(tab: BrowserTab) -> List<Text> { tab.texts(css(".pull span, .pull small")) }
+
+const flawless = "Perfectly dressed, and all the snow has melted."
+
+test "every kind of tap skips to the panel once no pull is left, and that's one finish" {
+  set_time_limit(120s)
+  tab = open_game()
+  pull(tab, 2500ms, 2500ms)
+  wait(700ms)
+  expect button_words(tab) == ["No pull is left", "Tap to skip"]
+  wait(100ms)
+  tap_with(tab, Input.all[each(0..Input.all.size)])
+  wait(200ms)
+  expect tab.is_visible("The glass is setting")
+  wait(800ms)
+  expect tab.is_visible("Tap for the next shop") and caption(tab) == flawless
+  sky = color_at(tab, 430, 280)
+  expect sky.r > 2 * sky.b
+  expect words_in_cathedral(tab) == [
+    "1 panel. 1 of 8 shops and 0 of 16 days perfectly dressed.",
+    "Thimble & Daughters. {flawless}",
+  ]
+  expect tab.count(css(".shop:first-child .lit")) == 3
+}
+
+test "a window that's skipped and one that's watched get the same words, and share a panel" {
+  set_time_limit(120s)
+  words = "No silk went on. You pressed 1.4 s too late."
+  tab = open_game()
+  pull(tab, 5s, 2500ms)
+  wait(200ms)
+  tab.press("space")
+  wait(200ms)
+  expect tab.is_visible("The glass is setting") and caption(tab) == words
+  tab.press("r")
+  pull(tab, 5s, 2500ms)
+  wait(2700ms)
+  expect tab.is_visible("No pull is left") and caption(tab) == words
+  expect words_in_cathedral(tab)[1..] == ["Thimble & Daughters. No silk went on. Finished 2 times."]
+
+  // Skipping a window that's already finished doesn't finish it again.
+  tab.press("space")
+  wait(200ms)
+  expect tab.is_visible("The glass is setting")
+  expect words_in_cathedral(tab)[1..] == ["Thimble & Daughters. No silk went on. Finished 2 times."]
+}
+
+test "after a snap, only a fresh press skips" {
+  set_time_limit(120s)
+  words = "The thread snapped. Too much pull: 1 head went next door. No silk went on. You pressed 1.4 s too late."
+  tab = open_game()
+  wait(5s)
+  tab.key_down("space")
+  wait(5s)
+  tab.key_repeat("space")
+  wait(2500ms)
+  expect tab.is_visible("No pull is left") and caption(tab) == words
+  tab.key_up("space")
+  tab.press("r")
+  pull(tab, 5s, 4800ms)
+  wait(200ms)
+  tab.press("space")
+  wait(200ms)
+  expect tab.is_visible("The glass is setting") and caption(tab) == words
+}
+
+test "a long press skips and does nothing else, and then a tap goes on" {
+  set_time_limit(120s)
+  tab = open_game()
+  pull(tab, 2500ms, 2500ms)
+  wait(800ms)
+  tab.key_down("space")
+  wait(200ms)
+  expect tab.is_visible("The glass is setting")
+  wait(3s)
+  tab.key_up("space")
+  wait(500ms)
+  expect tab.is_visible("Tap for the next shop") and caption(tab) == flawless
+  expect_window_of(tab, :shop(:thimble))
+  tab.press("space")
+  expect_window_of(tab, :shop(:jubilee))
+}
+
+test "a tap between two pulls skips nothing" {
+  set_time_limit(120s)
+  tab = open_game()
+  tab.click("Goosey's Bridal")
+  pull(tab, 900ms, 2200ms)
+  wait(700ms)
+  tab.press("space")
+  wait(200ms)
+  expect tab.is_visible("Hold to pull")
+  pull(tab, 8500ms, 2800ms)
+  wait_for_panel(tab)
+  expect caption(tab) == flawless
+}
+
+test "a day that a bare click skips opens the next, and leaves the button up" {
+  set_time_limit(120s)
+  tab = open_game(rate: 20)
+  choose(tab, :second)
+  for delay in [2250ms, 2850ms, 900ms] {
+    wait(delay)
+    bare_click(tab)
+  }
+
+  wait(200ms)
+  expect tab.is_visible("The glass is setting") and caption(tab) == flawless
+  expect not is_button_down(tab) and open_days(tab) == [0, 3, 0, 0]
+  tab.reload()
+  expect open_days(tab) == [0, 3, 0, 0]
+}
+
+test "a tap after the master's last pull takes over, and earns no panel" {
+  tab = open_game()
+  tab.click("Show me")
+  wait(5800ms)
+  expect button_words(tab) == ["Watch the button", "or tap to take over"]
+  tab.press("space")
+  wait(200ms)
+  expect tab.is_visible("Hold to pull") and caption(tab).ends_with("Wait for your partner…")
+  expect words_in_cathedral(tab) == ["0 panels. 0 of 8 shops and 0 of 16 days perfectly dressed."]
+}
+
+test "the key that closes the cathedral or the list of days doesn't skip" {
+  (opener, closer) = each(("Cathedral", "Back to the street"), ("Spring Sale", "Close"))
+  tab = open_game(rate: 4)
+  pull(tab, 0s, 500ms)
+  wait(250ms)
+  tab.click(opener)
+  tab.press_in(closer, "space")
+  wait(500ms)
+  expect tab.count(css("dialog")) == 0 and tab.is_visible("Tap to skip")
 }
