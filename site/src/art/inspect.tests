@@ -60,6 +60,16 @@ pub fn pieces_near(glass: Glass, spot: Spot, radius: F64) -> List<Piece> {
   glass.pieces.filter(piece => not is_see_through(piece) and is_near(piece, spot, radius))
 }
 
+// Whether the two come within the width of their lead, leaving out faint light.
+pub fn overlaps(these: [Piece], those: [Piece]) -> Bool {
+  has_corner_on(these, those) or has_corner_on(those, these)
+}
+
+fn has_corner_on(pieces: [Piece], others: [Piece]) -> Bool {
+  spots = pieces.filter(piece => not is_see_through(piece)).flat_map(piece => piece.outline)
+  others.any(other => not is_see_through(other) and spots.any(spot => is_near(other, spot, 2.6)))
+}
+
 // Whether all of `part` is in a picture, just as it is.
 pub fn includes(glass: Glass, part: Glass) -> Bool {
   not part.pieces.is_empty() and part.pieces.all(piece => glass.pieces.has(piece))

@@ -113,13 +113,16 @@ fn mandorla() -> Glass {
 
 fn saint(outfit: Outfit, colorway: Int) -> Glass {
   var glass = Glass()
-  for kind in outfit.accidents.filter(tangles.is_worn_behind) { glass.add(tangles.enshrined(kind)) }
+  for kind in outfit.accidents.filter(tangles.is_worn_behind) {
+    glass.add(tangles.enshrined(kind, outfit.accidents))
+  }
+
   glass.add(dummy.dummy(outfit, Posture { colorway }))
   glass.add(dummy.hand(0, false))
   if outfit.patches == 0 and outfit.wool_rows <= sleeve_rows { glass.add(fig_leaf().at((0, -138))) }
   if not outfit.has_head { glass.add(cherub().at((0, -306))) }
   for kind in outfit.accidents {
-    if not tangles.is_worn_behind(kind) { glass.add(tangles.enshrined(kind)) }
+    if not tangles.is_worn_behind(kind) { glass.add(tangles.enshrined(kind, outfit.accidents)) }
   }
 
   glass

@@ -1,7 +1,7 @@
 import ../props { Kind }
 import ../venues { Venue, all_venues }
 import ./glass { Piece }
-import ./inspect { count_panes, includes, pieces_near, tint_at, words_in }
+import ./inspect { count_panes, includes, overlaps, pieces_near, tint_at, words_in }
 import ./shapes { between, bounds }
 
 const perfect = Outfit { wool_rows: 0, patches: 6 }
@@ -100,4 +100,29 @@ test "like failures can be told apart, since each picture names its shop and any
     ..Panel.of(venue, venue.open()),
     outfits: [wearing([:partner])],
   })).has(venue.name())
+}
+
+// Whether all of `part` is in a picture, with nothing painted over it.
+fn is_in_full_view(part: Glass, glass: Glass) -> Bool {
+  last = glass.pieces.find(part.pieces[part.pieces.size - 1]) else return false
+  in_front = glass.pieces[last + 1..]
+  includes(glass, part) and not overlaps(part.pieces, in_front)
+}
+
+test "a mannequin that has the cat and the chandelier shows all of both" {
+  accidents = each([Kind.cat, :chandelier], [Kind.chandelier, :cat])
+  glass = saint(wearing(accidents), 0)
+  for kind in accidents {
+    expect is_in_full_view(tangles.enshrined(kind, accidents), glass)
+  }
+}
+
+// Day 8 is the only window that has both.
+test "the cat and its halo are in view on Day 8, whoever caught what" {
+  var outfits = List.filled(3, perfect)
+  wearer = each(0..3)
+  outfits[wearer].accidents.push(:cat)
+  for kind in [Kind.chandelier, :trousers, :partner] { outfits[each(0..3)].accidents.push(kind) }
+  cat = tangles.enshrined(:cat, []).at((182 * F64(wearer - 1), 0))
+  expect is_in_full_view(cat, tableau(Panel { shop: :emporium, day: :eighth, outfits }))
 }

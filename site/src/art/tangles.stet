@@ -25,6 +25,9 @@ fn hang(kind: Kind) -> Hang {
   }
 }
 
+// In its usual place, the chandelier would hide the cat on a panel.
+const beside_cat = Hang { place: (64, -46), tilt: -14 }
+
 pub fn is_worn_behind(kind: Kind) -> Bool { kind is :ladder | :partner }
 
 // A prop that's `part` of the way from where it was caught to where it will hang.
@@ -41,8 +44,8 @@ pub fn reeled_in(kind: Kind, from: Spot, part: F64, angle: Int, tick: Int) -> Gl
 }
 
 // The prop as a cathedral panel shows it, where whatever was alive has a halo.
-pub fn enshrined(kind: Kind) -> Glass {
-  Hang { place, tilt, size } = hang(kind)
+pub fn enshrined(kind: Kind, accidents: [Kind]) -> Glass {
+  Hang { place, tilt, size } = if kind == :chandelier and accidents.has(:cat) { beside_cat } else { hang(kind) }
   var glass = Glass()
   if kind == :goose { glass.add(faces.halo().scaled(0.55).at(goods.goose_head)) }
   if kind == :cat { glass.add(faces.halo().scaled(0.72).at(goods.cat_head)) }
