@@ -154,7 +154,9 @@ fn cherub() -> Glass {
 fn attendants(panel: Panel, aside: F64) -> Glass {
   var glass = Glass()
   if not panel.accidents().has(:partner) {
-    glass.add(people.person(:partner, people.praying).scaled(0.8).at((-aside, 6)).mirrored_if(true))
+    partner = people.person(:partner, people.praying).scaled(0.8)
+    standing = if panel.accidents().has(:trousers) { on_plinth(partner) } else { partner }
+    glass.add(standing.at((-aside, 6)).mirrored_if(true))
   }
 
   if panel.has_dresser_fallen {
@@ -170,6 +172,15 @@ fn attendants(panel: Panel, aside: F64) -> Glass {
     )
   }
 
+  glass
+}
+
+// The narrowest panel has no room for the manager to lie beside the partner, who stands above him.
+fn on_plinth(take figure: Glass) -> Glass {
+  var glass = Glass()
+  glass.pane(box(-28, -36, 34, 20), tints.slate)
+  glass.pane(box(-36, -48, 42, -36), tints.ice)
+  glass.add(figure.at((0, -54)))
   glass
 }
 

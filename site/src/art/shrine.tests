@@ -1,3 +1,4 @@
+import ../display { Pull }
 import ../props { Kind }
 import ../venues { Venue, all_venues }
 import ./glass { Piece }
@@ -125,4 +126,44 @@ test "the cat and its halo are in view on Day 8, whoever caught what" {
   for kind in [Kind.chandelier, :trousers, :partner] { outfits[each(0..3)].accidents.push(kind) }
   cat = tangles.enshrined(:cat, []).at((182 * F64(wearer - 1), 0))
   expect is_in_full_view(cat, tableau(Panel { shop: :emporium, day: :eighth, outfits }))
+}
+
+// Reads a figure out of a picture by its tints, wherever it has been put.
+fn find_figure(figure: Glass, glass: Glass) -> List<Piece> {
+  (wanted, all) = (figure.pieces.map(piece => piece.tint), glass.pieces.map(piece => piece.tint))
+  for at in 0..=all.size - wanted.size {
+    if all[at..at + wanted.size] == wanted { return glass.pieces[at..at + wanted.size] }
+  }
+
+  panic("the figure isn't in the picture")
+}
+
+fn expect_manager_clear_of_partner(panel: Panel) {
+  glass = shrine(panel)
+  partner = find_figure(people.person(:partner, people.praying), glass)
+  manager = find_figure(people.manager(at_rest, false), glass)
+  expect not overlaps(partner, manager)
+
+  // Nor does the partner touch anything that's painted later, such as the arch.
+  last = glass.pieces.find(partner[partner.size - 1]) else panic("no partner")
+  expect not overlaps(partner, glass.pieces[last + 1..])
+}
+
+test "the fallen manager lies clear of the partner, on a panel of any width" {
+  var outfits = List.filled(each(1..=4), perfect)
+  outfits[0].accidents.push(:trousers)
+  expect_manager_clear_of_partner(Panel { shop: :pomfret, outfits })
+}
+
+test "late pulls on Day 8 catch the trousers, the cat and the chandelier, and nobody is hidden" {
+  var display = Venue.day(:eighth).open()
+  display.play([
+    Pull { press: 144, release: 282 },
+    Pull { press: 714, release: 846 },
+    Pull { press: 1254, release: 1386 },
+  ])
+  panel = Panel.of(:day(:eighth), display)
+  expect display.is_finished() and panel.outfits[1].accidents == [:trousers, :cat, :chandelier]
+  expect is_in_full_view(tangles.enshrined(:cat, []), tableau(panel))
+  expect_manager_clear_of_partner(panel)
 }
