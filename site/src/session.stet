@@ -39,6 +39,8 @@ pub type Session {
   // Starting half a tick in keeps a 60 Hz screen's jitter from doubling or dropping ticks.
   spare_ms: F64 = tick_ms / 2,
 }
+  // Only a press that began on the panel can try again or go on, and so one that skips can't.
+  claim @panel_press is none or @ticks_since_finish >= lingering_ticks
 
 pub fn Session.new(venue: Venue) -> Session {
   display = venue.open()
@@ -79,6 +81,8 @@ pub fn Session.press(edit self, after_ms: F64 = 0) {
 
 // Returns true if this ends a tap on the panel, which asks for the next window.
 pub fn Session.release(edit self, after_ms: F64 = 0) -> Bool {
+  claim if old @panel_press is none { not result }
+
   @button.set(false, after_ms)
   is_set_after(@panel_press.take())
 }
@@ -95,7 +99,14 @@ spec fn are_new_catches_at(before: Display, after: Display, tick: Int?) -> Bool 
 
 // Moves on by one frame. A catch ends the frame early, so it's drawn however slow the screen is.
 pub fn Session.advance(edit self, elapsed_ms: F64) {
+  // Only a press passes over a catch, and that goes all the way to the panel.
   claim are_new_catches_at(old @display, @display, @display.tick)
+    or (not (old @button).presses_ms.is_empty() and @frozen_for() == 0)
+
+  // A press from before the panel never becomes one on the panel, and never starts a new window.
+  claim if not old @is_demonstration and old @panel_press is none {
+    @panel_press is none and @venue == old @venue and @display.tick >= (old @display).tick
+  }
 
   // A stall is played in fewer ticks than it took, which are spread over the whole of it.
   stretch = max(1, elapsed_ms / longest_frame_ms)
@@ -103,6 +114,13 @@ pub fn Session.advance(edit self, elapsed_ms: F64) {
   @spare_ms += elapsed_ms.clamp(0, longest_frame_ms)
   while @spare_ms >= tick_ms {
     invariant are_new_catches_at(old @display, @display, none)
+    invariant @button.presses_ms.size <= (old @button).presses_ms.size
+    invariant if not old @is_demonstration and old @panel_press is none {
+      not @is_demonstration
+        and @panel_press is none
+        and @venue == old @venue
+        and @display.tick >= (old @display).tick
+    }
 
     @spare_ms -= tick_ms
     at_ms = -@spare_ms * stretch
@@ -128,7 +146,24 @@ pub fn Session.advance(edit self, elapsed_ms: F64) {
 
 // It plays every tick that waiting would have, so the window turns out the same.
 fn Session.skip_to_panel(edit self) {
-  while not @is_frozen() { @step(false) }
+  // No press skips while a pull is left.
+  proved require every mannequin in @display.mannequins {
+    mannequin.stand.chance is none or mannequin.spring.is_released()
+  }
+
+  proved require not @is_demonstration and not @is_frozen()
+  claim @frozen_for() == 0 and @display.is_finished()
+  claim @panel_press is none and @venue == old @venue and @display.tick >= (old @display).tick
+
+  while not @is_frozen() {
+    invariant not @is_demonstration and @panel_press is none and @venue == old @venue
+    invariant @display.tick >= (old @display).tick
+    invariant @ticks_since_finish <= lingering_ticks
+      and (not @is_frozen() or @display.is_finished())
+
+    @step(false)
+  }
+
   @pause = 0
 }
 

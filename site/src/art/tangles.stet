@@ -45,7 +45,12 @@ pub fn reeled_in(kind: Kind, from: Spot, part: F64, angle: Int, tick: Int) -> Gl
 
 // The prop as a cathedral panel shows it, where whatever was alive has a halo.
 pub fn enshrined(kind: Kind, accidents: [Kind]) -> Glass {
-  Hang { place, tilt, size } = if kind == :chandelier and accidents.has(:cat) { beside_cat } else { hang(kind) }
+  Hang { place, tilt, size } = if kind == :chandelier and accidents.has(:cat) {
+    beside_cat
+  } else {
+    hang(kind)
+  }
+
   var glass = Glass()
   if kind == :goose { glass.add(faces.halo().scaled(0.55).at(goods.goose_head)) }
   if kind == :cat { glass.add(faces.halo().scaled(0.72).at(goods.cat_head)) }
