@@ -1139,3 +1139,16 @@ test "the key that closes the cathedral or the list of days doesn't skip" {
   wait(500ms)
   expect tab.count(css("dialog")) == 0 and tab.is_visible("Tap to skip")
 }
+
+test "a bare click that skips leaves the button up, even if the whole pull was in the same frame"
+    with Frames = ChosenFrames { first_gap: 250, gap: 250 } {
+  tab = open_game(rate: 4)
+  for delay in [0ms, 230ms, 15ms] {
+    wait(delay)
+    bare_click(tab)
+  }
+
+  wait(500ms)
+  expect tab.is_visible("The glass is setting")
+  expect not is_button_down(tab)
+}
