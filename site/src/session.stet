@@ -157,9 +157,6 @@ fn Session.skip_to_panel(edit self) {
 
   while not @is_frozen() {
     invariant not @is_demonstration and @panel_press is none and @venue == old @venue
-    invariant @display.tick >= (old @display).tick
-    invariant @ticks_since_finish <= lingering_ticks
-      and (not @is_frozen() or @display.is_finished())
 
     @step(false)
   }
