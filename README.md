@@ -12,7 +12,7 @@ It's written in Stet, whose pages are experimental, and has been tried only in C
 ## How to play
 
 - **The button** is Space, or a mouse or a finger anywhere on the window.
-- **A bare click,** with no key or pointer behind it, as some assistive tools send, begins a pull when the dresser is ready, and the next lets go. That hold also ends when the thread snaps, the window starts again or changes, the Cathedral or the list of days opens, or you leave the tab. At any other time it's a tap, and so it takes over from "Show me".
+- **A bare click,** with no key or pointer behind it, as some assistive tools send, begins a pull when the dresser is ready, and the next lets go. That hold also ends when the thread snaps, the window freezes, starts again or changes, the Cathedral or the list of days opens, or you leave the tab. At any other time it's a tap, and so it skips, or takes over from "Show me".
 - **The arch** over a mannequin shows your pull. White leaves wool on, green is right, and red sends the head next door. Hold on for longer still, and the thread snaps. A quick tap only takes up the slack.
 - **The ring** is the hand's reach. It's red when anything but silk is inside. With only silk, the ring that you're at is green if letting go now, from anywhere in the arch's green, would perfectly dress that mannequin and all that it goes on to spin. Otherwise it's amber and dashed, as when the silk is leaving or something else is coming. That's a promise until something goes wrong. A ring further down a row is green for any silk alone, and promises nothing.
 - **The hand** catches only the middle of a prop, so it may graze the edge of the bunting or the tuba and spare you.
@@ -53,7 +53,7 @@ The proofs are about calls that return. That nothing panics is only tested. No p
 - Tested: that a session's first pull is as long as the button was held, at 4 frames a second or more, that letting go releases the spring, that a snag hands on the turns that are left, and that a pull that's never let go still ends. Also that the body, the hand and the needle are drawn at the spring's angle, out and back.
 
 **It catches only what it visibly touches.**
-- Proved: whatever is caught on a tick has a point in common with the hand on that tick. There the hand is a disc, and a prop is a rectangle. However long a frame takes, the session stops at the tick of a catch.
+- Proved: whatever is caught on a tick has a point in common with the hand on that tick. There the hand is a disc, and a prop is a rectangle. However long a frame takes, the session stops at the tick of a catch, unless a press skips to the panel.
 - Tested, of the rules: how large the hand and the props are and where they are at each tick, that what's caught is one of the window's props or a neighbor's thread, and that an open hand on something loose always makes a catch.
 - Tested, of the picture: each prop's glass covers its rectangle, and the ring runs along the edge of the hand's reach, in the right color. At a catch, nothing but faint light is painted over the hand and what it touches. That reads the whole frame, with the facade, the street and the flying heads, over a sample of plays in every window.
 - Tested, of the canvas: the open hand is where the rules have it on every frame, and so at every catch, in plays at 4, 10 and 50 frames a second.
@@ -72,6 +72,11 @@ The proofs are about calls that return. That nothing panics is only tested. No p
 - Tested: finding those times, choosing the pull, that a tie is early, and the words. For every tick to press in 18 seconds, at every pull of every window, three holds are compared with a model that finds good presses by playing them.
 - Times leave out the moments when the picture holds still for a catch.
 
+**Skipping never changes how a window turns out, and no press skips while a pull is left.**
+- Proved: a skip begins only once the first mannequin of every row has been let go, and never in "Show me". It ends with the window finished, just as the glass begins to set. A press that's made before the panel, as one that skips is, never makes the session try again or ask for the next window, however long it's held.
+- Tested: that a skip gives the same window, snow, panel and words as waiting, over a sample of plays and moments. Also, in every window and for every length of hold, that the button changes nothing once no pull is left.
+- Tested: that a fresh press does skip, just when the button says so, and from its own moment between two frames. Also that a button left down by a snap doesn't, that the page counts one finish, and that only the panel's music is due.
+
 **Every day can be reached.**
 - Proved, given the finishes: the open days are the first three, and one more for each day that has a perfect finish. No finish shuts a day, and a day is open once all before it are perfect. A tap never leads to a shut day, and from Days 1 to 15 it leads to the next or, if that's shut, to the first that isn't perfect.
 - Tested: where a tap leads from a shop or from Day 16, when the Cathedral comes, the heading's counts, that the list offers just the open days and fits a phone, and that they survive a reload.
@@ -80,7 +85,7 @@ The proofs are about calls that return. That nothing panics is only tested. No p
 **Every finished window becomes a panel, accidents included, with halos for the fallen.**
 - Proved: too little pull always leaves wool, and too much always costs the head once it's let go. An outfit has every accident that its mannequin caught, and no silk or prop that it didn't. Any silk that was wound on shows, to within a patch of its share of a dress. No tick forgets a catch or the dresser's fall, and the panel has every outfit and that fall. Each candle is earned just when no mannequin has its fault, and only a perfect window has three.
 - Proved: given the finishes in order, each has a panel, no panel hangs twice, the last one finished is at the front, and each finish is counted once. A shop's or a day's candles are those of its own best panel. Reading the finishes from storage, and showing their order and counts, are only tested.
-- Tested: when the thread snaps, the count of candles, the titles and captions, and that each outfit, accident and halo is drawn on the panel, with the name of its shop and any day. Also that the page saves the panel once, even from two tabs at the same moment, puts it first even if the clock has been set back, and keeps it through a reload, a spell of full storage, and the loss of local storage that a crash can cause.
+- Tested: when the thread snaps, the count of candles, the titles and captions, and that each outfit, accident and halo is drawn on the panel, with the name of its shop and any day. Also that nothing covers the cat on Day 8, that the manager is clear of the partner, and that the page saves the panel once, even from two tabs at the same moment, puts it first even if the clock has been set back, and keeps it through a reload, a spell of full storage, and the loss of local storage that a crash can cause.
 - Checked at run time: a saved panel is shown only if it has an outfit, with its wool and patches in range. One that can't be read stays in storage and hides no other, which is tested.
 
 **Each patch of spring color throws light that melts the snow.**

@@ -70,6 +70,8 @@ pub fn Session.panel(self) -> Panel { Panel.of(@venue, @display) }
 
 // `after_ms` is how long after the latest frame it happened.
 pub fn Session.press(edit self, after_ms: F64 = 0) {
+  claim if not old @is_frozen() { @panel_press is none and not @is_frozen() }
+
   if @is_demonstration {
     self = Session(@venue)
     return
