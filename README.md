@@ -46,10 +46,12 @@ The Sale has Days 1 to 16, hosted by the eight shops in order, twice over. Each 
 
 ## The rules it keeps
 
-The proofs are about calls that return. That nothing panics is only tested. No proof covers a picture or the browser: most picture tests read the list of panes that the screen paints, and a few read the canvas itself.
+The rules move in ticks, sixty to a second. A session is one try at a window, and turns the browser's frames and presses into ticks.
+
+That nothing crashes or hangs is only tested. No proof covers a picture, or how the page hands keys and clicks to the session. Most picture tests read the list of panes that the screen paints, and a few read the canvas itself.
 
 **A mannequin spins back exactly as far as it was wound.**
-- Proved: a spring never spins back further than it was wound, and stops only when the two are equal. Once it's let go it's wound no further, and spins back by 1 to 28 degrees on every tick until it's home. No tick forgets a turn, and no window is finished until every spring is home.
+- Proved: a spring never spins back further than it was wound, and stops only when the two are equal. Once it's let go it's wound no further, and spins back by 1 to 28 degrees on every tick until it's home. No turn is forgotten, and no window is finished until every spring is home.
 - Tested: that a session's first pull is as long as the button was held, at 4 frames a second or more, that letting go releases the spring, that a snag hands on the turns that are left, and that a pull that's never let go still ends. Also that the body, the hand and the needle are drawn at the spring's angle, out and back.
 
 **It catches only what it visibly touches.**
@@ -60,7 +62,7 @@ The proofs are about calls that return. That nothing panics is only tested. No p
 
 **Every window can be dressed perfectly with the one button.**
 - Proved: perfect means that every mannequin has its head, no wool, all six patches and no accident. site/src/master.stet has the presses for each shop and day, and the compiler plays them to a perfect panel in three ways: tick by tick, through a session's button at 60 frames a second, and as "Show me" at that rate.
-- Tested: that those presses work 150 ms early or late, that the chance comes round again, that "Show me" works at other frame rates, and that Space alone wins all 24 windows, in order, through the page itself.
+- Tested: that those presses work 150 ms early or late, that a missed chance comes round again, that "Show me" works at other frame rates, and that Space alone wins all 24 windows, in order, through the page itself.
 
 **Letting go on two greens never spoils a window that has no mistake so far.**
 - Tested, for every tick to press and every tick to let go, in the 18 seconds after which each window repeats: the dresser's ring is green just when it has only silk and every pull in the arch's green ends perfectly. The green times are written out in site/src/shops.stet and sale.stet, and that test lists any that a change makes wrong.
@@ -68,23 +70,23 @@ The proofs are about calls that return. That nothing panics is only tested. No p
 - The promise is about the tick at which you let go. The picture can be up to a frame behind that.
 
 **Advice is true.**
-- Proved, given when the arch and the ring are green, and when the dresser was ready, pressed and let go: the press is blamed just when it wasn't good. Moving it by the advice makes it good, and moving a release by the advice lands on two greens. The advice is never a whole tenth further than the nearest such press or release.
+- Proved, given when the arch and the ring are green, and when the dresser was ready, pressed and let go: the press is blamed just when it wasn't good. Moving it by the advice makes it good, though you still have to let go on two greens. Moving a release by the advice lands on them. The advice overshoots the nearest such press or release by less than 0.1 s.
 - Tested: finding those times, choosing the pull, that a tie is early, and the words. For every tick to press in 18 seconds, at every pull of every window, three holds are compared with a model that finds good presses by playing them.
 - Times leave out the moments when the picture holds still for a catch.
 
 **Skipping never changes how a window turns out, and no press skips while a pull is left.**
-- Proved: a skip begins only once the first mannequin of every row has been let go, and never in "Show me". It ends with the window finished, just as the glass begins to set. A press that's made before the panel, as one that skips is, never makes the session try again or ask for the next window, however long it's held.
+- Proved: a skip begins only once the first mannequin of every row has been let go, and never in "Show me". It ends with the window finished, just as the glass begins to set. Holding that press never starts the window again, and letting it go never asks for the next window.
 - Tested: that a skip gives the same window, snow, panel and words as waiting, over a sample of plays and moments. Also, in every window and for every length of hold, that the button changes nothing once no pull is left.
-- Tested: that a fresh press does skip, just when the button says so, and from its own moment between two frames. Also that a button left down by a snap doesn't, that the page counts one finish, and that only the panel's music is due.
+- Tested: that a fresh press skips and does nothing else, just when the button says so, and from its own moment between two frames. Also that a button left down by a snap doesn't skip, that the page counts one finish, and that only the panel's music is due.
 
 **Every day can be reached.**
 - Proved, given the finishes: the open days are the first three, and one more for each day that has a perfect finish. No finish shuts a day, and a day is open once all before it are perfect. A tap never leads to a shut day, and from Days 1 to 15 it leads to the next or, if that's shut, to the first that isn't perfect.
 - Tested: where a tap leads from a shop or from Day 16, when the Cathedral comes, the heading's counts, that the list offers just the open days and fits a phone, and that they survive a reload.
-- Tested, of every day: its props, its pulls, its briefest green and its stretches of good presses. Nor does a perfect pull bring the dresser to the next with under half a second of a stretch left.
+- Tested, of every day: its props, its pulls, its briefest green and its stretches of good presses. Also that after a perfect pull, the dresser never reaches the next mannequin in the last half second of such a stretch.
 
 **Every finished window becomes a panel, accidents included, with halos for the fallen.**
-- Proved: too little pull always leaves wool, and too much always costs the head once it's let go. An outfit has every accident that its mannequin caught, and no silk or prop that it didn't. Any silk that was wound on shows, to within a patch of its share of a dress. No tick forgets a catch or the dresser's fall, and the panel has every outfit and that fall. Each candle is earned just when no mannequin has its fault, and only a perfect window has three.
-- Proved: given the finishes in order, each has a panel, no panel hangs twice, the last one finished is at the front, and each finish is counted once. A shop's or a day's candles are those of its own best panel. Reading the finishes from storage, and showing their order and counts, are only tested.
+- Proved: too little pull always leaves wool, and too much always costs the head once it's let go. An outfit has every accident that its mannequin caught, and no silk or prop that it didn't. Any silk that was wound on gives at least one patch, and a part-made dress is right to within a patch. No catch is forgotten, nor is the dresser's fall, and the panel has every outfit and that fall. Each candle is lit just when every mannequin has earned it, and only a perfect window has three.
+- Proved: given the finishes in order, each has a panel and is counted once, and the last one finished is at the front. Finishes that are saved exactly alike share a panel. That doesn't cover two that only look alike, and those can hang twice (see REVIEWS.md). A shop's or a day's candles are those of its own best panel. Reading the finishes from storage, and showing their order and counts, are only tested.
 - Tested: when the thread snaps, the count of candles, the titles and captions, and that each outfit, accident and halo is drawn on the panel, with the name of its shop and any day. Also that nothing covers the cat on Day 8, that the manager is clear of the partner, and that the page saves the panel once, even from two tabs at the same moment, puts it first even if the clock has been set back, and keeps it through a reload, a spell of full storage, and the loss of local storage that a crash can cause.
 - Checked at run time: a saved panel is shown only if it has an outfit, with its wool and patches in range. One that can't be read stays in storage and hides no other, which is tested.
 
