@@ -1,5 +1,42 @@
 # Reviews
 
+## 2027-01-08, a second review, of f8d9a97
+
+It looked where the review below didn't, all in the built page in Chromium, and found two bugs. The bug in that review is still open.
+
+### Bug: the finger tap that opens the Cathedral also presses a button in it
+
+- **Input.** On a 390 by 800 touch screen, with nothing saved, choose The Grand Emporium and hold from 0.8 s to 3.6 s. Once the button says "Tap for the cathedral", tap the picture once at (102, 316). Play it again, and tap at (321, 576).
+- **Right answer.** The Cathedral opens and stays open, and nothing else happens. README.md says that the button is "a finger anywhere on the window", and that "after the street's last shop comes the Cathedral".
+- **What it did.** The first tap also pressed "Back to the street", so the Cathedral shut at once and Day 1 began. The second also pressed Save, and downloaded "The Triumph of Spring.png" unasked.
+- **Where else.** The red button itself does it. Finish shops 1, 2, 3 and 8, each with a hold from 0.7 s to 3.5 s, and tap that button at (321, 717): it downloaded Rung & Rung's picture. It also happened after Day 16, and at 844 by 390 and 1024 by 768. A mouse doesn't do it. The finger was Chromium's emulated one.
+
+### Bug: after the browser resets its graphics, the window can't be played
+
+- **Input.** Open Thimble & Daughters at 800 by 600, in a Chromium that draws canvases on the GPU, and restart its GPU process, as a driver reset does. The review used `--enable-gpu --use-angle=swiftshader --ignore-gpu-blocklist --enable-gpu-rasterization`, and the DevTools command `Browser.crashGpuProcess`. The browser then restores the canvas, and sends `contextrestored`.
+- **Right answer.** The picture comes back as it was. The game runs on, and SPEC.md has a mannequin catch "only what it visibly touches".
+- **What it did.** The shop is gone, and the figures are too large and partly off the canvas. Each frame smears over the last, and within fifteen seconds nearly all of it is white. R doesn't mend it, and that window's panel is cut off, with no title or candles. Going to another shop does mend it. An open Cathedral's pictures go blank too. No saved panel is lost.
+
+### For the owner to decide
+
+- **A panel can melt the wrong side's snow.** In Goosey's Bridal, hold from 5.0 s to 5.5 s and from 12.5 s to 15.3 s. In the window, the right half thaws, under the silk dress. On the panel, the sweater stands on grass and the dress in snow.
+- **Mute lets a noise finish.** Pressed as the glass begins to set, it leaves the organ playing for 3 s.
+- **Opening the list of days ends a pull,** though README.md says that the window waits. In Thimble & Daughters, hold Space from 2.5 s, open the list at 3.5 s and close it, with Space still down. The window is spoiled, with "You let go 1.0 s too early."
+- **A double click on "Back to the street" leaves the panel behind it.** Over Thimble & Daughters' panel, the second click goes on to The Jubilee Stores.
+- **With forced colors,** as in Windows' high contrast, the candles vanish from the top bar and the list of days.
+- **A short upright screen gets a tiny picture.** It's 245 pixels wide at 375 by 553, 158 at 500 by 500, and 76 at 320 by 450.
+- **R does nothing** with Shift down, or on a Russian layout.
+
+### What was tried, and held
+
+- **Sound.** Eight plays, from perfect to four lost heads, were rendered to samples. None clipped, and the loudest peak was 0.91 of full scale. They were measured, and not listened to.
+- **Saving.** Coming Back to the page after another tab had finished a window and muted, restarting the browser, and finishing a window after the site's data was cleared under the open page. Saved pictures match their panels.
+- **The button.** Two fingers that overlap and slide, and moving the focus while Space or Enter is down.
+- **The coach.** A press at the first or last moment of "Now!", or 0.3 s after it, still gets a "Let go!"
+- **The days' pictures,** at each of the master's releases on all sixteen, and with every thread snapped on six.
+
+A real phone, real assistive tools and other browsers weren't tried.
+
 ## 2027-01-08, of f0a2b76
 
 It found one bug, a small one.
