@@ -1152,3 +1152,39 @@ test "a bare click that skips leaves the button up, even if the whole pull was i
   expect tab.is_visible("The glass is setting")
   expect not is_button_down(tab)
 }
+
+test "a slow canvas paints the hand at all seven catches of a skip"
+    with Frames = ChosenFrames { first_gap: 250, gap: 250 } {
+  set_time_limit(120s)
+  tab = open_game(rate: 4)
+  tab.click("The Grand Emporium")
+  pull(tab, 800ms, 2800ms)
+  wait(50ms)
+  tab.press("space")
+  wait(100ms)
+  var model = Shop.emporium.open(), shown = 0
+  while not model.is_finished() {
+    model.play([Pull { press: 48, release: 216 }], last_tick: model.tick + 1)
+    for mannequin in model.mannequins {
+      if mannequin.catches.last()?.tick != model.tick { continue }
+      expect_open_hand(tab, mannequin)
+      shown += 1
+      wait(250ms)
+    }
+  }
+
+  expect shown == 7 and tab.is_visible("The glass is setting") and caption(tab) == flawless
+}
+
+test "a long press during a skip neither tries again nor opens the cathedral" {
+  set_time_limit(120s)
+  tab = open_game(rate: 20)
+  tab.click("The Grand Emporium")
+  pull(tab, 800ms, 2800ms)
+  wait(50ms)
+  tab.press("space")
+  pull(tab, 150ms, 4200ms)
+  wait(500ms)
+  expect tab.is_visible("Tap for the cathedral") and tab.count(css("dialog")) == 0
+  expect words_in_cathedral(tab)[1..] == ["The Grand Emporium. {flawless}"]
+}

@@ -1,6 +1,7 @@
 import ./art/frame { layers }
 import ./coach
 import ./noises
+import ./props { Kind }
 import ./score
 import ./venues { all_venues }
 
@@ -139,20 +140,24 @@ test "any session has a picture, a caption and a sound for each noise" (
 
 // Plays as a browser does, which reports each press and release before the frame that follows it.
 // The button goes down and up by turns at `flips`, in milliseconds from the start.
+fn play_frame(edit session: Session, flips: [F64], last_frame: F64, gap: F64) {
+  for index, at in flips {
+    if not (last_frame <= at < last_frame + gap) { continue }
+    after_ms = at - last_frame
+    if index % 2 == 0 {
+      session.press(after_ms: after_ms)
+    } else {
+      _ = session.release(after_ms: after_ms)
+    }
+  }
+
+  session.advance(gap)
+}
+
 fn played_in_frames(venue: Venue, flips: [F64], gaps: [F64]) -> Session {
   var session = Session(venue), last_frame = 0.0
   for gap in gaps {
-    for index, at in flips {
-      if not (last_frame <= at < last_frame + gap) { continue }
-      after_ms = at - last_frame
-      if index % 2 == 0 {
-        session.press(after_ms: after_ms)
-      } else {
-        _ = session.release(after_ms: after_ms)
-      }
-    }
-
-    session.advance(gap)
+    play_frame(edit session, flips, last_frame, gap)
     if session.display.is_finished() { break }
     last_frame += gap
   }
@@ -314,4 +319,67 @@ test "a press from before the last pull's end isn't saved up to skip with" {
   // The button bounces between two ticks, and is then let go in the same frame.
   session = played_in_frames(:shop(:thimble), [0, 302, 304, 400], [250, 250, 250])
   expect not session.display.has_pull_left() and not session.is_frozen()
+}
+
+// A catch that's in the picture: which mannequin made it, of what, and for how many frames.
+type Sight { index: Int, kind: Kind, frames: Int }
+
+// Adds what this frame shows. `before` is the tick of the frame before it.
+fn look(edit seen: List<Sight>, before: Int, display: Display) {
+  var fresh = List<Sight>()
+  for index, mannequin in display.mannequins {
+    for caught in mannequin.catches.filter(caught => caught.tick == display.tick) {
+      fresh.push(Sight { index, kind: caught.prop.kind, frames: 1 })
+    }
+  }
+
+  if display.tick > before {
+    seen.append(fresh)
+  } else {
+    for at in seen.size - fresh.size..seen.size { seen[at].frames += 1 }
+  }
+}
+
+fn watched(venue: Venue, flips: [F64], rate: Int, until_ms: Int) -> (Session, List<Sight>) {
+  var session = Session(venue), seen = List<Sight>(), last_frame = 0.0
+  gap = 1000 / F64(rate)
+  for _ in 0..until_ms * rate / 1000 {
+    before = session.display.tick
+    play_frame(edit session, flips, last_frame, gap)
+    look(edit seen, before, session.display)
+    last_frame += gap
+  }
+
+  (session, seen)
+}
+
+test "a skip shows the hand on the thread, and then on the tuba for a quarter of a second" {
+  (session, seen) = watched(:shop(:oompah), [2500, 5300, 5700, 5700], 60, 6500)
+  expect seen == [
+    Sight { index: 0, kind: :thread, frames: 4 },
+    Sight { index: 1, kind: :thread, frames: 4 },
+    Sight { index: 2, kind: :tuba, frames: 17 },
+  ]
+  expect session.is_frozen()
+  expect coach.caption(session)
+    == "You wound on the tuba. No silk went on. You pressed 0.7 s too late."
+}
+
+fn expect_seven_catches(seen: [Sight], frames: Int) {
+  expect seen.map(sight => "{sight.index} {sight.kind.name}").join(", ")
+    == "0 silk, 0 thread, 1 thread, 1 silk, 2 thread, 2 silk, 3 silk"
+  expect seen.all(sight => sight.frames == frames)
+}
+
+test "a skip shows all seven catches down a row, on a fast screen and on a slow one" {
+  (rate, until_ms, frames) = each((60, 4700, 4), (4, 6500, 1))
+  (session, seen) = watched(:shop(:emporium), [800, 3600, 3650, 3650], rate, until_ms)
+  expect_seven_catches(seen, frames)
+  expect session.is_frozen() and session.panel().is_perfect()
+}
+
+test "a press during a skip does nothing, however long it's held" {
+  var (session, seen) = watched(:shop(:emporium), [800, 3600, 3650, 3650, 3800], 60, 8000)
+  expect_seven_catches(seen, 4)
+  expect session.has_panel_set() and not session.release()
 }
