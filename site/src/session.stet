@@ -101,9 +101,7 @@ spec fn are_new_catches_at(before: Display, after: Display, tick: Int?) -> Bool 
 
 // Moves on by one frame. A catch ends the frame early, so it's drawn however slow the screen is.
 pub fn Session.advance(edit self, elapsed_ms: F64) {
-  // Only a press passes over a catch, and that goes all the way to the panel.
   claim are_new_catches_at(old @display, @display, @display.tick)
-    or (not (old @button).presses_ms.is_empty() and @frozen_for() == 0)
 
   // A press from before the panel never becomes one on the panel, and never starts a new window.
   claim if not old @is_demonstration and old @panel_press is none {
@@ -116,7 +114,6 @@ pub fn Session.advance(edit self, elapsed_ms: F64) {
   @spare_ms += elapsed_ms.clamp(0, longest_frame_ms)
   while @spare_ms >= tick_ms {
     invariant are_new_catches_at(old @display, @display, none)
-    invariant @button.presses_ms.size <= (old @button).presses_ms.size
     invariant if not old @is_demonstration and old @panel_press is none {
       not @is_demonstration
         and @panel_press is none
@@ -167,7 +164,8 @@ fn Session.skip_to_panel(edit self) {
 }
 
 fn Session.step(edit self, is_held: Bool) {
-  // Whatever is caught starts a pause.
+  // Whatever is caught starts a pause, and nothing moves until that's over.
+  proved require @pause <= 0
   claim are_new_catches_at(
     old @display,
     @display,

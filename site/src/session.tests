@@ -383,3 +383,42 @@ test "a press during a skip does nothing, however long it's held" {
   expect_seven_catches(seen, 4)
   expect session.has_panel_set() and not session.release()
 }
+
+// Plays on until the glass begins to set, with a tap before each of the frames in `taps`.
+fn watch_to_panel(edit session: Session, gap: F64, taps: [Int]) -> List<Sight> {
+  var seen = List<Sight>(), frame = 0
+  look(edit seen, 0, session.display)
+  while not session.is_frozen() {
+    if taps.has(frame) { tap(edit session) }
+    before = session.display.tick
+    session.advance(gap)
+    look(edit seen, before, session.display)
+    frame += 1
+  }
+
+  seen
+}
+
+test "taps after the last pull change neither which catches are seen, nor for how long" (
+  venue: Venue,
+  wait: Wait,
+  hold: Hold,
+  gap: Gap,
+  taps: List<u8>,
+) {
+  set_time_limit(120s)
+  start = after_last_pull(venue, wait, hold)
+  frames = taps.map(part => Int(part) * 4 / gap)
+
+  // On a screen that isn't in step with the ticks, a catch can fall either side of a frame.
+  for (gap_ms, leeway) in [(tick_ms, 0), (F64(gap), 1 + 8 / gap)] {
+    var waited = copy start, skipped = copy start
+    wanted = watch_to_panel(edit waited, gap_ms, [])
+    seen = watch_to_panel(edit skipped, gap_ms, frames)
+    expect (skipped.display, seen.size) == (waited.display, wanted.size)
+    for at, sight in seen {
+      expect (sight.index, sight.kind) == (wanted[at].index, wanted[at].kind)
+      expect (sight.frames - wanted[at].frames).abs() <= leeway
+    }
+  }
+}
