@@ -17,7 +17,7 @@ It's written in Stet, whose pages are experimental, and has been tried only in C
 - **The ring** is the hand's reach. It's red when anything but silk is inside. With only silk, the ring that you're at is green if letting go now, from anywhere in the arch's green, would perfectly dress that mannequin and all that it goes on to spin. Otherwise it's amber and dashed, as when the silk is leaving or something else is coming. That's a promise until something goes wrong. A ring further down a row is green for any silk alone, and promises nothing.
 - **The hand** catches only the middle of a prop, so it may graze the edge of the bunting or the tuba and spare you.
 - **In a row,** a spinning mannequin snags the next one's thread, winds it with the turns it has left, and lets it go.
-- **Once no pull is left,** a fresh press skips to the panel, and the button says "Tap to skip". That press does nothing else, however long it's held, and a button that's still down from a snapped thread doesn't skip. The window turns out just as if you'd waited, and of the skipped noises you hear only the panel's music.
+- **Once no pull is left,** a fresh press skips to the panel, and the button says "Tap to skip". On the way, a skip shows each catch that's left, for as long as waiting would have, and the button says "Skipping to the panel". That press does nothing else, however long it's held, and nor does another before the glass begins to set. A button that's still down from a snapped thread doesn't skip. The window turns out just as if you'd waited, and of the skipped noises you hear only the panel's music.
 - **On a panel,** tap for the next window or hold to try again. Its three candles are for a true pull, a whole dress and catching nothing else.
 
 "Show me" plays the window perfectly and hands it back, and earns no panel. R starts the window again. The Cathedral keeps your panels in this browser, and saves any of them as a picture. Windows that turn out just alike share a panel, which moves to the front and says how many times it was finished. A panel in the older kind of save counts as one finish. Panels are shown twelve at a time, and the last "Show older panels" hands the focus to the first Save button that it shows.
@@ -55,10 +55,10 @@ That nothing crashes or hangs is only tested. No proof covers a picture, or how 
 - Tested: that a session's first pull is as long as the button was held, at 4 frames a second or more, that letting go releases the spring, that a snag hands on the turns that are left, and that a pull that's never let go still ends. Also that the body, the hand and the needle are drawn at the spring's angle, out and back.
 
 **It catches only what it visibly touches.**
-- Proved: whatever is caught on a tick has a point in common with the hand on that tick. There the hand is a disc, and a prop is a rectangle. However long a frame takes, the session stops at the tick of a catch, unless a press skips to the panel.
+- Proved: whatever is caught on a tick has a point in common with the hand on that tick. There the hand is a disc, and a prop is a rectangle. However long a frame takes, the session stops at the tick of a catch, skipped or not.
 - Tested, of the rules: how large the hand and the props are and where they are at each tick, that what's caught is one of the window's props or a neighbor's thread, and that an open hand on something loose always makes a catch.
 - Tested, of the picture: each prop's glass covers its rectangle, and the ring runs along the edge of the hand's reach, in the right color. At a catch, nothing but faint light is painted over the hand and what it touches. That reads the whole frame, with the facade, the street and the flying heads, over a sample of plays in every window.
-- Tested, of the canvas: the open hand is where the rules have it on every frame, and so at every catch, in plays at 4, 10 and 50 frames a second.
+- Tested, of the canvas: the open hand is where the rules have it on every frame, and so at every catch, in plays at 4, 10 and 50 frames a second, and at each catch of a skip at 4.
 
 **Every window can be dressed perfectly with the one button.**
 - Proved: perfect means that every mannequin has its head, no wool, all six patches and no accident. site/src/master.stet has the presses for each shop and day, and the compiler plays them to a perfect panel in three ways: tick by tick, through a session's button at 60 frames a second, and as "Show me" at that rate.
@@ -75,8 +75,8 @@ That nothing crashes or hangs is only tested. No proof covers a picture, or how 
 - Times leave out the moments when the picture holds still for a catch.
 
 **Skipping never changes how a window turns out, and no press skips while a pull is left.**
-- Proved: a skip begins only once the first mannequin of every row has been let go, and never in "Show me". It ends with the window finished, just as the glass begins to set. Holding that press never starts the window again, and letting it go never asks for the next window.
-- Tested: that a skip gives the same window, snow, panel and words as waiting, over a sample of plays and moments. Also, in every window and for every length of hold, that the button changes nothing once no pull is left.
+- Proved: a skip begins only once the first mannequin of every row has been let go, and never in "Show me". It stops only at a catch or with the window finished, just as the glass begins to set. Holding a press from before then never starts the window again, and letting it go never asks for the next window.
+- Tested: that a skip gives the same window, snow, panel and words as waiting, over a sample of plays and moments. It also shows the same catches for as long, whatever further taps are made, at 4 to 250 frames a second. Also, in every window and for every length of hold, that the button changes nothing once no pull is left.
 - Tested: that a fresh press skips and does nothing else, just when the button says so, and from its own moment between two frames. Also that a button left down by a snap doesn't skip, that the page counts one finish, and that only the panel's music is due.
 
 **Every day can be reached.**

@@ -45,6 +45,7 @@ pub fn button_words(session: Session, next: Venue) -> (Text, Str) {
   if session.is_demonstration { return ("Watch the button", "or tap to take over") }
   if session.display.has_pull_left() { return ("Hold to pull", "Space, mouse or finger") }
   if session.can_skip() { return ("No pull is left", "Tap to skip") }
+  if session.is_skipping() { return ("No pull is left", "Skipping to the panel") }
   if not session.has_panel_set() { return ("The glass is setting", "Hold to try again") }
   place: Text = match next {
     _ if session.venue.leads_to_cathedral() => "the cathedral"

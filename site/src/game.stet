@@ -105,7 +105,10 @@ pub fn advance_to(now_ms: F64) {
   if @overlay is not none { return }
   before = copy @session
   @session.advance(elapsed_ms)
-  if @session.display.dresser is :fallen(_) or @session.is_frozen() { let_go(:bare_click, now_ms) }
+  if @session.display.dresser is :fallen(_) or @session.is_skipping() or @session.is_frozen() {
+    let_go(:bare_click, now_ms)
+  }
+
   for noise in noises.between(before, @session) { speaker.play(noise) }
   if @session.display.is_finished()
       and not before.display.is_finished()

@@ -24,7 +24,7 @@ pub fn between(before: Session, after: Session) -> List<Noise> {
     return [if after.panel().is_perfect() { :hallelujah } else { :lament }]
   }
 
-  if after.display.tick <= before.display.tick { return [] }
+  if after.is_skipping() or after.display.tick <= before.display.tick { return [] }
   in_window(before.display, after.display)
 }
 

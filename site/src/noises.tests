@@ -1,5 +1,7 @@
-fn heard(press: Int, release: Int, skip: Int? = none) -> List<Noise> {
-  var session = Session(:shop(:thimble)), all = List<Noise>()
+import ./shops { Shop }
+
+fn heard(press: Int, release: Int, skip: Int? = none, shop: Shop = :thimble) -> List<Noise> {
+  var session = Session(:shop(shop)), all = List<Noise>()
   for frame in 0..120 {
     if frame == press or frame == skip { session.press() }
     if frame == release { _ = session.release() }
@@ -25,4 +27,10 @@ test "each crash is heard once" {
 test "after a skip there's only the panel's music, once" {
   expect heard(25, 50, skip: 51) == [:wool_gone, :caught(:silk), :twang, :hallelujah]
   expect heard(40, 76, skip: 77) == [:wool_gone, :twang, :pop, :lament]
+}
+
+test "the catches that a skip shows are silent" {
+  // The first of the seven comes before the tap.
+  expect heard(8, 36, skip: 37, shop: :emporium)
+    == [:wool_gone, :caught(:silk), :twang, :hallelujah]
 }

@@ -33,6 +33,7 @@ pub type Session {
   pub readonly is_demonstration: Bool = false,
   pub readonly button: Button = Button(),
   pause: Int = 0,
+  has_skipped: Bool = false,
   ticks_since_finish: Int = 0,
   // For a press that began on the panel, how long the window had been frozen by then.
   panel_press: Int? = none,
@@ -41,6 +42,12 @@ pub type Session {
 }
   // Only a press that began on the panel can try again or go on, and so one that skips can't.
   claim @panel_press is none or @ticks_since_finish >= lingering_ticks
+  // No press skips while a pull is left, or in a demonstration.
+  claim if @has_skipped {
+    not @is_demonstration and every mannequin in @display.mannequins {
+      mannequin.stand.chance is none or mannequin.spring.is_released()
+    }
+  }
 
 pub fn Session.new(venue: Venue) -> Session {
   display = venue.open()
@@ -63,8 +70,11 @@ pub fn Session.has_panel_set(self) -> Bool { is_set_after(@frozen_for()) }
 fn is_set_after(frozen_for: Int?) -> Bool { frozen_for is some(ticks) and ticks >= freezing_ticks }
 
 pub fn Session.can_skip(self) -> Bool {
-  not @is_demonstration and not @display.has_pull_left() and not @is_frozen()
+  not @is_demonstration and not @display.has_pull_left() and not @has_skipped and not @is_frozen()
 }
+
+// A skip goes from catch to catch, and is over once the glass begins to set.
+pub fn Session.is_skipping(self) -> Bool { @has_skipped and not @is_frozen() }
 
 pub fn Session.panel(self) -> Panel { Panel.of(@venue, @display) }
 
@@ -125,17 +135,13 @@ pub fn Session.advance(edit self, elapsed_ms: F64) {
     at_ms = -@spare_ms * stretch
 
     // A press is judged at its own tick, since the last pull may have ended earlier in this frame.
-    if @button.take_press(at_ms) and @can_skip() {
-      @skip_to_panel()
-      return
-    }
-
+    if @button.take_press(at_ms) and @can_skip() { @has_skipped = true }
     if @pause > 0 {
       @pause -= 1
       continue
     }
 
-    @step(@button.was_held_at(at_ms))
+    if @is_skipping() { @skip_ahead() } else { @step(@button.was_held_at(at_ms)) }
     if @pause > 0 {
       @spare_ms = min(@spare_ms, tick_ms / 2)
       return
@@ -143,24 +149,24 @@ pub fn Session.advance(edit self, elapsed_ms: F64) {
   }
 }
 
-// It plays every tick that waiting would have, so the window turns out the same.
-fn Session.skip_to_panel(edit self) {
-  // No press skips while a pull is left.
-  proved require every mannequin in @display.mannequins {
-    mannequin.stand.chance is none or mannequin.spring.is_released()
-  }
+// Goes to the next catch, or else to the panel. It plays every tick that waiting would have, so the
+// window turns out the same.
+fn Session.skip_ahead(edit self) {
+  proved require @is_skipping() and @pause <= 0
+  claim @pause > 0 or (@frozen_for() == 0 and @display.is_finished())
+  claim are_new_catches_at(
+    old @display,
+    @display,
+    if @pause > 0 { some(@display.tick) } else { none },
+  )
 
-  proved require not @is_demonstration and not @is_frozen()
-  claim @frozen_for() == 0 and @display.is_finished()
   claim @panel_press is none and @venue == old @venue and @display.tick >= (old @display).tick
 
-  while not @is_frozen() {
+  while @pause <= 0 and not @is_frozen() {
     invariant not @is_demonstration and @panel_press is none and @venue == old @venue
 
     @step(false)
   }
-
-  @pause = 0
 }
 
 fn Session.step(edit self, is_held: Bool) {

@@ -224,6 +224,18 @@ fn after_last_pull(venue: Venue, wait: Int, hold: Int) -> Session {
   session
 }
 
+// Every frame on the way has to show a catch, since a skip passes over all else.
+fn skip(edit session: Session) {
+  tap(edit session)
+  session.advance(tick_ms)
+  while not session.is_frozen() {
+    expect not session.display.fresh_catches().is_empty()
+    expect coach.button_words(session, session.venue)
+      == ("No pull is left", "Skipping to the panel")
+    session.advance(tick_ms)
+  }
+}
+
 type Wait = Int where 0 <= it < 540
 type Hold = Int where 13 <= it <= 330
 
@@ -237,8 +249,7 @@ test "a tap at any time after the last pull gives just the window that waiting w
   while not waited.is_frozen() {
     if frame % 13 == wait % 13 {
       var tapped = copy waited
-      tap(edit tapped)
-      tapped.advance(tick_ms)
+      skip(edit tapped)
       skipped.push(tapped)
     }
 
@@ -261,8 +272,8 @@ test "a tap skips just when no pull is left and the button says so, even in a ca
     var tapped = copy session
     tap(edit tapped)
     tapped.advance(tick_ms)
-    skips.push(tapped.is_frozen())
-    expect tapped.is_frozen() == (coach.button_words(session, venue).1 == "Tap to skip")
+    skips.push(tapped.has_skipped)
+    expect tapped.has_skipped == (coach.button_words(session, venue).1 == "Tap to skip")
     if session.display.dresser is :pulling(_) { frames_with_work = skips.size }
     if session.display.dresser == :ready { session.press() }
     if session.display.dresser == :pulling(170) { _ = session.release() }
@@ -274,8 +285,8 @@ test "a tap skips just when no pull is left and the button says so, even in a ca
 
 test "the glass takes its usual time to set after a skip" {
   var session = after_last_pull(:shop(:emporium), 0, 170)
-  tap(edit session)
-  for _ in 0..45 { session.advance(tick_ms) }
+  skip(edit session)
+  for _ in 0..44 { session.advance(tick_ms) }
   expect session.is_frozen() and not session.has_panel_set()
   session.advance(tick_ms)
   expect session.has_panel_set()
@@ -299,7 +310,7 @@ test "a button that's still down from a snapped thread doesn't skip" {
   expect session.display.has_dresser_fallen and not session.display.is_finished()
   _ = session.release()
   run(edit session, 1)
-  expect not session.is_frozen()
+  expect not session.has_skipped and not session.is_frozen()
 }
 
 test "a press counts from its own moment, even in the same frame as the last pull's end" {
@@ -318,7 +329,7 @@ test "a press counts from its own moment, even in the same frame as the last pul
 test "a press from before the last pull's end isn't saved up to skip with" {
   // The button bounces between two ticks, and is then let go in the same frame.
   session = played_in_frames(:shop(:thimble), [0, 302, 304, 400], [250, 250, 250])
-  expect not session.display.has_pull_left() and not session.is_frozen()
+  expect not session.display.has_pull_left() and not session.has_skipped
 }
 
 // A catch that's in the picture: which mannequin made it, of what, and for how many frames.
