@@ -1188,3 +1188,37 @@ test "a long press during a skip neither tries again nor opens the cathedral" {
   expect tab.is_visible("Tap for the cathedral") and tab.count(css("dialog")) == 0
   expect words_in_cathedral(tab)[1..] == ["The Grand Emporium. {flawless}"]
 }
+
+// The spot is measured from the top left corner of the screen.
+fn tap_at(tab: BrowserTab, x: F64, y: F64) {
+  target = css(if tab.count(css("dialog")) > 0 { "dialog" } else { "main" })
+  corner = tab.bounding_box(target)
+  tab.finger_down(target, x - corner.x, y - corner.y)
+  tab.finger_up()
+}
+
+fn tap_for_cathedral(tab: BrowserTab, x: F64, y: F64) {
+  tab.tap("The Grand Emporium")
+  pull(tab, 800ms, 2800ms)
+  wait(100ms)
+  tab.press("space")
+  expect becomes_true(5s, () => tab.is_visible("Tap for the cathedral"))
+  tap_at(tab, x, y)
+  wait(1s)
+  expect tab.is_visible("The Cathedral")
+}
+
+test "the tap that opens the cathedral neither shuts it nor saves a picture, and the next one does" {
+  set_time_limit(120s)
+  tab = open_on_phone()
+  tap_for_cathedral(tab, 102, 316)
+  tap_at(tab, 102, 316)
+  expect not tab.is_visible("The Cathedral")
+
+  tap_for_cathedral(tab, 321, 576)
+  expect not becomes_true(2s, () => tab.downloads().size > 0)
+  tap_at(tab, 321, 576)
+  expect becomes_true(5s, () => tab.downloads().size > 0)
+  wait(1s)
+  expect tab.downloads().map(file => file.name) == ["The Triumph of Spring.png"]
+}
