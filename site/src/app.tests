@@ -981,15 +981,18 @@ test "all sixteen days fit an upright phone, and are large enough for a finger" 
   expect tab.count(css("dialog")) == 0 and not is_button_down(tab)
 }
 
-test "the longest words, with their advice, fit every screen"
-    with Frames = ChosenFrames { first_gap: 250, gap: 250 } {
-  set_time_limit(5m)
-  tab = open_game(rate: 4)
+fn open_every_day(tab: BrowserTab) {
   for day in Day.all {
     panel = Panel { shop: day.host(), day, outfits: [Outfit { wool_rows: 0, patches: 6 }] }
     tab.store_file("panels/{day.name}", json.encode(panel).bytes)
   }
+}
 
+test "the longest words, with their advice, fit every screen"
+    with Frames = ChosenFrames { first_gap: 250, gap: 250 } {
+  set_time_limit(5m)
+  tab = open_game(rate: 4)
+  open_every_day(tab)
   choose(tab, Day.all.max_by(day => day.hint.size) else panic("no days"))
   for height in [320, 500, 568] { expect_all_to_fit(tab, height) }
 
@@ -1221,4 +1224,42 @@ test "the tap that opens the cathedral neither shuts it nor saves a picture, and
   expect becomes_true(5s, () => tab.downloads().size > 0)
   wait(1s)
   expect tab.downloads().map(file => file.name) == ["The Triumph of Spring.png"]
+}
+
+// Ends the street or the Sale in a hurry.
+fn reach_last_panel(tab: BrowserTab, is_sale: Bool) {
+  if is_sale { choose(tab, :sixteenth) } else { tab.click("The Grand Emporium") }
+  while tab.is_visible("Hold to pull") { pull(tab, 250ms, 500ms) }
+  wait(250ms)
+  tab.press("space")
+  while not tab.is_visible("Tap for the cathedral") { wait(250ms) }
+}
+
+test "wherever a finger lands, the cathedral opens just as it does for a key" {
+  set_time_limit(5m)
+  (width, height, is_sale) = each((390, 800, true), (844, 390, false), (1024, 768, false))
+  tab = open_on_phone()
+  tab.set_frame_rate(4)
+  tab.resize(width, height)
+  if is_sale { open_every_day(tab) }
+  reach_last_panel(tab, is_sale)
+  play = tab.bounding_box(css(".play"))
+  tab.press("space")
+
+  // These are the middle of each thing that will appear under the finger, and a spot outside it
+  // all.
+  spots = (
+    tab.bounding_boxes(css("dialog :is(button, canvas, p)"))
+        .map(box => (box.x + box.width / 2, box.y + box.height / 2))
+      + [(2.0, F64(height) - 2)]
+  ).filter(((_, y)) => play.y < y < F64(height))
+  expect spots.size >= 3
+  for (x, y) in spots {
+    tab.press("escape")
+    reach_last_panel(tab, is_sale)
+    tap_at(tab, x, y)
+    wait(1s)
+    expect tab.is_visible("The Cathedral") and tab.is_focused("Back to the street")
+    expect tab.downloads().is_empty()
+  }
 }
