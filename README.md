@@ -94,7 +94,7 @@ That nothing crashes or hangs is only tested. No proof covers a picture, or how 
 - Proved: given the outfits, a drift melts just when its own patch of silk is being worn.
 - Tested: that the session gives it the window's outfits, and that the beams and drifts are drawn to match.
 
-The controls and the coach are only tested. That includes bare clicks, and that the page counts a press or a release between two frames from the moment when it was made. No real assistive tool has been tried. Tests check when each noise is due, but nobody has listened to them.
+The controls and the coach are only tested. That includes bare clicks, that the tap which opens the Cathedral does nothing in it, and that the page counts a press or a release between two frames from the moment when it was made. No real assistive tool has been tried. Tests check when each noise is due, but nobody has listened to them.
 
 ## The code
 

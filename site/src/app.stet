@@ -50,6 +50,12 @@ fn key_up(event: KeyEvent) {
   game.let_go(:key(event.key), event.time_stamp)
 }
 
+// Once a finger has lifted, the browser clicks on whatever is then under it. That mustn't be
+// something that has only just opened.
+fn touch_end(event: BasicEvent) {
+  if game.overlay is not none { event.prevent_default() }
+}
+
 // A pointer's own click has already counted, as it went down and up. A key's is prevented.
 fn click(event: PointerEvent) {
   is_from_pointer = event.click_count > 0 and browser.event_of(event.handle)?.is_trusted == true
@@ -76,6 +82,7 @@ view Page() {
       on.pointermove={}
       on.pointerup={game.let_go(:pointer(event.id), event.time_stamp)}
       on.pointercancel={game.let_go(:pointer(event.id), event.time_stamp)}
+      on.touchend={touch_end(event)}
       on.click={click(event)}
       on.contextmenu.prevent={}
     >
