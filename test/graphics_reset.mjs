@@ -27,6 +27,7 @@ function instrument() {
   const pens = new Set(), getContext = HTMLCanvasElement.prototype.getContext;
   HTMLCanvasElement.prototype.getContext = function (...options) {
     const pen = getContext.apply(this, options);
+    pens.delete(pen);
     pens.add(pen);
     return pen;
   };
@@ -57,6 +58,15 @@ function instrument() {
     words: (selector) => document.querySelector(selector).innerText,
     hasLost: () => until(() => [...pens].some((pen) => pen.isContextLost())),
     hasRestored: () => until(() => [...pens].every((pen) => !pen.isContextLost())),
+
+    // Does what a reset does to just one canvas, on the page or off it. The newest has an age of 1.
+    wipe(age) {
+      const pen = [...pens].at(-age);
+      if (!pen) return;
+      pen.canvas.dispatchEvent(new Event("contextlost"));
+      pen.reset();
+      pen.canvas.dispatchEvent(new Event("contextrestored"));
+    },
 
     // A small copy of each canvas on the page. Reading one directly would take it off the GPU.
     pictures: () => [...document.querySelectorAll("canvas")].map((canvas) => {
@@ -119,12 +129,17 @@ async function inBrowser(flags, steps) {
   }
 }
 
-// Each picture has to be as it was on the first frame after the harm.
-async function expectToSurvive(game, what, harm) {
+// Each picture has to be as it was on the first frame after the harm, and again after any `replay`.
+async function expectToSurvive(game, what, harm, replay) {
   const before = await game("pictures");
   await harm();
   await game("frame");
-  const after = await game("pictures");
+  expectSame(what, before, await game("pictures"));
+  await replay?.();
+  expectSame(what, before, await game("pictures"));
+}
+
+function expectSame(what, before, after) {
   assert.equal(after.length, before.length);
   for (const [index, picture] of before.entries()) {
     assert(picture.filter((level) => level > 100).length > picture.length / 3, `${what} was blank`);
@@ -136,7 +151,10 @@ async function expectToSurvive(game, what, harm) {
 // Dresses the first shop and opens the Cathedral, and calls `check` at each kind of picture.
 async function playThrough(game, check) {
   await game("play", 1000);
-  await check("the window");
+  await check("the window", async () => {
+    await game("key", "keydown", "r");
+    await game("play", 1000);
+  });
   await game("key", "keydown", "r");
   await game("play", 2500);
   await game("key", "keydown", " ");
@@ -161,10 +179,19 @@ const gpuFlags = [
 
 await once(server.listen(0, "127.0.0.1").unref(), "listening");
 
-await inBrowser(gpuFlags, (game, send) => playThrough(game, (what) => {
-  return expectToSurvive(game, what, async () => {
+await inBrowser(gpuFlags, (game, send) => playThrough(game, async (what, replay) => {
+  async function restartGpu() {
     await Promise.all([game("hasLost"), send("Browser.crashGpuProcess")]);
     await game("frame");
     await game("hasRestored");
-  });
+  }
+
+  await expectToSurvive(game, what, restartGpu, replay);
+}));
+
+// A browser keeps only some canvases on the GPU, so any one can be lost without the others.
+await inBrowser([], (game) => playThrough(game, async (what, replay) => {
+  for (let age = 1; age <= 10; age++) {
+    await expectToSurvive(game, `${what}, without canvas ${age}`, () => game("wipe", age), replay);
+  }
 }));
