@@ -5,7 +5,7 @@ A one-button game in stained glass. Hold the button to unravel a mannequin's swe
 It's written in Stet, whose pages are experimental, and has been tried only in Chromium.
 
     stet run --watch    # serves it, and prints the address; needs Node 22.15 or later
-    stet test           # the page tests need Chromium
+    stet test --scripts # the page tests and the script need Chromium
     stet prove
     stet release        # writes the site to site/dist
 
@@ -93,6 +93,9 @@ That nothing crashes or hangs is only tested. No proof covers a picture, or how 
 **Each patch of spring color throws light that melts the snow.**
 - Proved: given the outfits, a drift melts just when its own patch of silk is being worn.
 - Tested: that the session gives it the window's outfits, and that the beams and drifts are drawn to match.
+
+**Every picture comes back after the browser resets its graphics.**
+- Tested, in the built page by test/graphics_reset.mjs: the window, a finished panel and the Cathedral's pictures are as they were on the first frame after Chromium's GPU process has restarted, and play carries on. The same goes for each canvas that's wiped on its own.
 
 The controls and the coach are only tested. That includes bare clicks, that the tap which opens the Cathedral does nothing in it, and that the page counts a press or a release between two frames from the moment when it was made. No real assistive tool has been tried. Tests check when each noise is due, but nobody has listened to them.
 

@@ -79,7 +79,13 @@ view Exhibit(panel: Panel, caption: Str) {
   </figure>
 }
 
+// A canvas comes back blank after the browser resets its graphics.
 fn hang(canvas: HTMLCanvasElement, panel: Panel) {
+  paint_thumbnail(canvas, panel)
+  canvas.on_contextrestored(_ => paint_thumbnail(canvas, panel))
+}
+
+fn paint_thumbnail(canvas: HTMLCanvasElement, panel: Panel) {
   pen = painter.pen_for(canvas, thumbnail_pixels) else return
   if screen.panel_layer(panel, thumbnail_pixels) is some(layer) { painter.stamp(pen, layer) }
 }

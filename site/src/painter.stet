@@ -24,6 +24,13 @@ pub fn pen_for(canvas: HTMLCanvasElement, pixels: Int) -> Pen? {
   pen
 }
 
+// Whether the browser has reset its graphics, and handed this canvas back blank. That also undoes
+// all that `pen_for` set.
+pub fn is_wiped(pen: Pen) -> Bool {
+  // A browser that can't say whether a canvas is lost never loses one.
+  pen.line_cap != :round and not (pen.is_context_lost() catch _ { false })
+}
+
 // A pen for a canvas that isn't on the page.
 pub fn spare_pen(pixels: Int) -> Pen? { pen_for(document.create_element("canvas"), pixels) }
 

@@ -25,12 +25,24 @@ pub type Screen {
   shown: (Int, F64)? = none,
 }
 
-// Makes a new screen if the venue or the canvas's size has changed.
+// Makes a new screen if the venue or the canvas's size has changed, or the browser has wiped any of
+// it.
 pub fn refit(edit screen: Screen?, canvas: HTMLCanvasElement, venue: Venue) {
   pixels =
     (F64(canvas.client_width) * window.device_pixel_ratio).to_int_clamped(bloom_pixels, most_pixels)
-  if screen is some(current) and current.venue == venue and current.pixels == pixels { return }
+  if screen is some(current)
+      and current.venue == venue
+      and current.pixels == pixels
+      and not current.is_wiped() {
+    return
+  }
+
   screen = open(canvas, pixels, venue)
+}
+
+fn Screen.is_wiped(self) -> Bool {
+  [@pen, @backdrop, @facade, @small].any(painter.is_wiped)
+    or (@panel is some(panel) and painter.is_wiped(panel))
 }
 
 fn open(canvas: HTMLCanvasElement, pixels: Int, venue: Venue) -> Screen? {
