@@ -1263,3 +1263,19 @@ test "wherever a finger lands, the cathedral opens just as it does for a key" {
     expect tab.downloads().is_empty()
   }
 }
+
+test "the snow melts under the dress, on the panel and in the cathedral" {
+  set_time_limit(120s)
+  tab = open_game()
+  tab.click("Goosey's Bridal")
+  pull(tab, 5s, 500ms)
+  pull(tab, 7s, 2800ms)
+  wait_for_panel(tab)
+  expect caption(tab).contains("The silk melted 50% of the snow.")
+  tab.click("Cathedral")
+  for canvas in [".stage canvas", "figure canvas"] {
+    (snow, grass) =
+      (color_at(tab, 553, 615, canvas: canvas), color_at(tab, 753, 615, canvas: canvas))
+    expect snow.b > snow.g and grass.g > grass.b
+  }
+}

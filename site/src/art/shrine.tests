@@ -167,3 +167,32 @@ test "late pulls on Day 8 catch the trousers, the cat and the chandelier, and no
   expect is_in_full_view(tangles.enshrined(:cat, []), tableau(panel))
   expect_manager_clear_of_partner(panel)
 }
+
+// Whether each tuft that's in view between `left` and `right` is grass, on a panel's whole picture.
+fn turf(glass: Glass, left: F64, right: F64) -> List<Bool> {
+  var found = List<Bool>(), x = left
+  while x <= right {
+    hue = tint_at(glass, (x, 622))?.hue
+    if hue == tints.emerald.hue or hue == tints.ice.hue { found.push(hue == tints.emerald.hue) }
+    x += 10
+  }
+
+  expect not found.is_empty()
+  found
+}
+
+test "in Goosey's Bridal the dress stands on grass and the sweater in snow, whichever side it's on" {
+  (pulls, is_dress_on_left) = each(
+    ([Pull { press: 300, release: 330 }, Pull { press: 750, release: 918 }], false),
+    ([Pull { press: 54, release: 186 }, Pull { press: 536, release: 566 }], true),
+  )
+  var display = Venue.shop(:bridal).open()
+  display.play(pulls)
+  panel = Panel.of(:shop(:bridal), display)
+  expect panel.outfits.map(outfit => outfit.patches)
+    == if is_dress_on_left { [6, 0] } else { [0, 6] }
+  expect panel.account().ends_with("The silk melted 50% of the snow.")
+  glass = shrine(panel)
+  expect turf(glass, 270, 600).all(is_grass => is_grass == is_dress_on_left)
+  expect turf(glass, 680, 1010).all(is_grass => is_grass != is_dress_on_left)
+}
