@@ -196,3 +196,27 @@ test "in Goosey's Bridal the dress stands on grass and the sweater in snow, whic
   expect turf(glass, 270, 600).all(is_grass => is_grass == is_dress_on_left)
   expect turf(glass, 680, 1010).all(is_grass => is_grass != is_dress_on_left)
 }
+
+type Patches = Int where 0 <= it <= 6
+type Dresses = List<Patches> where 1 <= it.size <= 4
+
+test "the ground round each mannequin is grass by its own share of the patches" (dresses: Dresses) {
+  set_time_limit(120s)
+  glass =
+    shrine(Panel { shop: :rung, outfits: dresses.map(patches => Outfit { ..perfect, patches }) })
+  stands = glass.pieces.filter(piece => piece.tint == tints.wood.darker(10))
+  expect stands.size == dresses.size
+
+  // A lone mannequin has all the ground, and one in a row has what's nearer to it than to the next.
+  reach = if dresses.size == 1 { 320.0 } else { 90.0 }
+  for index, patches in dresses {
+    (low, high) = bounds(stands[index].outline)
+    x = (low.0 + high.0) / 2
+    tufts = turf(glass, x - reach, x + reach)
+    grass = 6 * F64(tufts.count(is_grass => is_grass)) / F64(tufts.size)
+    expect (grass - F64(patches)).abs() <= 1.5
+    if patches is 0 | 6 {
+      expect turf(glass, low.0, high.0).all(is_grass => is_grass == (patches == 6))
+    }
+  }
+}
