@@ -22,7 +22,7 @@ It's written in Stet, whose pages are experimental, and has been tried only in C
 
 "Show me" plays the window perfectly and hands it back, and earns no panel. R starts the window again. The Cathedral keeps your panels in this browser, and saves any of them as a picture. Windows that turn out just alike share a panel, which moves to the front and says how many times it was finished. A panel in the older kind of save counts as one finish. Panels are shown twelve at a time, and the last "Show older panels" hands the focus to the first Save button that it shows.
 
-Every panel's picture names its shop, and any day. There the chandelier doesn't hide the cat, and the fallen manager lies clear of the partner. The fallen dresser's head stays in view. The button stops saying "Hold to pull" once no pull is left, which in a row is as soon as you've let go.
+Every panel's picture names its shop, and any day. There the chandelier doesn't hide the cat, and the fallen manager lies clear of the partner. Each mannequin's ground thaws by its own share of the patches, so a whole dress stands on grass, and a mannequin with no silk in snow. The fallen dresser's head stays in view. The button stops saying "Hold to pull" once no pull is left, which in a row is as soon as you've let go.
 
 ## Advice
 
@@ -92,7 +92,7 @@ That nothing crashes or hangs is only tested. No proof covers a picture, or how 
 
 **Each patch of spring color throws light that melts the snow.**
 - Proved: given the outfits, a drift melts just when its own patch of silk is being worn.
-- Tested: that the session gives it the window's outfits, and that the beams and drifts are drawn to match.
+- Tested: that the session gives it the window's outfits, that the beams and drifts are drawn to match, and that on a panel each mannequin's ground is grass by its own share.
 
 **Every picture comes back after the browser resets its graphics.**
 - Tested, in the built page by test/graphics_reset.mjs: the window, a finished panel and the Cathedral's pictures are as they were on the first frame after Chromium's GPU process has restarted, and play carries on. The same goes for each canvas that's wiped on its own.

@@ -1,5 +1,5 @@
 // A finished window, as the cathedral's glaziers tell it.
-import ../outfit { Outfit, sleeve_rows }
+import ../outfit { Outfit, dress_patches, sleeve_rows }
 import ../panel { Panel, Virtue }
 import ./dummy { Posture }
 import ./faces
@@ -7,7 +7,7 @@ import ./glass { Glass }
 import ./goods
 import ./people { Pose }
 import ./seasons
-import ./shapes { Spot, box, curve, disc, leaf, limb, oval, scatter, star }
+import ./shapes { Spot, box, curve, disc, leaf, limb, oval, progress, scatter, star }
 import ./shopfront { middle, street_height, street_width }
 import ./tangles
 import ./tints { Tint, hsl }
@@ -27,7 +27,8 @@ pub fn shrine(panel: Panel) -> Glass {
   arch = shopfront.pointed_arch(middle - half_width, middle + half_width, 16, 330, base)
 
   var glass = heavens(panel)
-  glass.add(meadow(middle + half_width * (F64(panel.percent_thawed()) / 50 - 1)))
+  plot_width = if count == 1 { 2 * half_width } else { spacing * size }
+  glass.add(meadow(panel.outfits, half_width, plot_width))
   glass.add(tableau(panel).scaled(size).at((middle, ground)))
   glass.paint(shopfront.wall_round(arch), tints.stone.darker(5))
   for side in [-1.0, 1.0] {
@@ -68,13 +69,19 @@ fn heavens(panel: Panel) -> Glass {
   glass
 }
 
-// The ground is green as far along as the snow melted.
-fn meadow(snow_line: F64) -> Glass {
+// Each mannequin stands in the middle of a plot, which is green from the left by its share of the
+// patches. The ground at either end of a row repeats the nearest plot.
+fn meadow(outfits: [Outfit], half_width: F64, plot_width: F64) -> Glass {
   var glass = Glass()
   for row in 0..3 {
     for tuft in 0..25 {
       foot = (F64(tuft) * 50 + 28 + F64(row % 2) * 25, ground + 40 + F64(row) * 30)
-      is_thawed = foot.0 < snow_line
+
+      // A tuft that only peeps out from behind the wall goes with the ground that's in view.
+      x = (foot.0 - middle).clamp(1 - half_width, half_width - 1)
+      plots = x / plot_width + F64(outfits.size) / 2
+      nearest = outfits[plots.floor().to_int_clamped(0, outfits.size - 1)]
+      is_thawed = plots.floor_mod(1) < progress(nearest.patches, dress_patches)
       tint = if is_thawed { tints.emerald } else { tints.ice.darker(12) }
       glass.pane(oval(foot, 31, 62), tint.lighter(scatter(tuft + row * 30) * 10 - 6))
       if is_thawed and (tuft + row) % 2 == 0 {

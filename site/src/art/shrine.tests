@@ -172,8 +172,10 @@ test "late pulls on Day 8 catch the trousers, the cat and the chandelier, and no
 fn turf(glass: Glass, left: F64, right: F64) -> List<Bool> {
   var found = List<Bool>(), x = left
   while x <= right {
-    hue = tint_at(glass, (x, 622))?.hue
-    if hue == tints.emerald.hue or hue == tints.ice.hue { found.push(hue == tints.emerald.hue) }
+    piece = pieces_near(glass, (x, 622), 0).last() else panic("there's no ground")
+
+    // Tufts run down behind the altar, and the fallen who lie on them don't.
+    if bounds(piece.outline).1.1 > 690 { found.push(piece.tint.hue == tints.emerald.hue) }
     x += 10
   }
 
