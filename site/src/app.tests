@@ -1279,3 +1279,48 @@ test "the snow melts under the dress, on the panel and in the cathedral" {
     expect snow.b > snow.g and grass.g > grass.b
   }
 }
+
+const sleeves =
+  "Thimble & Daughters. Too little pull: there's wool left. Still, the snow has melted."
+
+fn finish_with_holds(tab: BrowserTab, holds: [Duration]) {
+  for hold in holds {
+    tab.press("r")
+    pull(tab, 3300ms, hold)
+    wait(2s)
+  }
+}
+
+test "two pulls that leave the same woolly sleeves share a panel, through a reload" {
+  set_time_limit(120s)
+  tab = open_game()
+  finish_with_holds(tab, [1400ms, 1700ms])
+  for _ in 0..2 {
+    expect words_in_cathedral(tab)[1..] == ["{sleeves} Finished 2 times."]
+    expect tab.count(css(".shop:first-child .lit")) == 2
+    tab.reload()
+  }
+}
+
+test "a pull that leaves more than the sleeves keeps a panel of its own" {
+  set_time_limit(120s)
+  tab = open_game()
+  finish_with_holds(tab, [1400ms, 1200ms, 1700ms])
+  tab.click("Cathedral")
+  expect ["first", "last"].map(place => tab.name_of(css("figure:{place}-child canvas")))
+    == ["Our Lady of the Woolly Sleeves", "The Persistence of Winter"]
+  expect tab.texts(css("figcaption p")).map(words => words.contains("Finished")) == [true, false]
+  expect tab.has_text(css("figure:first-child"), "Finished 2 times.")
+}
+
+test "saved finishes that look alike add up, in either kind of save" {
+  saves = [2, 1].map(wool_rows => {
+    json.encode(Panel { shop: :thimble, outfits: [Outfit { wool_rows, patches: 6 }] })
+  })
+
+  tab = open_game(rate: 4)
+  tab.store(:local, "cathedral", old_save_of(saves))
+  for index, text in saves { tab.store_file("panels/{index}", text.bytes) }
+  expect words_in_cathedral(tab)[1..] == ["{sleeves} Finished 4 times."]
+  expect tab.count(css(".shop:first-child .lit")) == 2
+}
