@@ -1,4 +1,8 @@
+import random
+import ./art/inspect { has_pane_unlike }
+import ./art/shrine { shrine }
 import ./outfit { Outfit }
+import ./venues { all_venues }
 
 fn attempt(shop: Shop, wool_rows: Int, patches: Int) -> Panel {
   Panel { shop, outfits: [Outfit { wool_rows, patches }] }
@@ -66,4 +70,101 @@ test "a tap goes to the next day, or if that's shut, to the first that isn't per
   collection.add(day_attempt(:first, true))
   expect collection.venue_after(:day(:fourth)) == :day(:fifth)
   expect collection.venue_after(:day(:fifth)) == :day(:third)
+}
+
+fn expect_one_panel_just_if_alike(first: Panel, second: Panel) {
+  hung = Collection.of([first, second]).panels
+  words = [first, second].map(finish => (finish.title(), finish.account()))
+  if hung.size == 1 {
+    picture = shrine(hung[0])
+    expect shrine(first) == picture and shrine(second) == picture
+    expect words.all(pair => pair == (hung[0].title(), hung[0].account()))
+  } else if words[0] == words[1] {
+    (these, those) = (shrine(hung[0]), shrine(hung[1]))
+    expect has_pane_unlike(these, those) or has_pane_unlike(those, these)
+  }
+}
+
+fn Panel.wearing(take self, index: Int, outfit: Outfit) -> Panel {
+  @outfits[index] = outfit
+  self
+}
+
+// Finishes that differ from this one as little as they can, at one of its mannequins.
+fn near_misses(finish: Panel, index: Int) -> List<Panel> {
+  next = (index + 1) % finish.outfits.size
+  (own, neighbor) = (finish.outfits[index], finish.outfits[next])
+  var found: List<Panel> = [
+    Panel { ..finish, shop: finish.shop.next() else :thimble },
+    Panel { ..finish, has_dresser_fallen: not finish.has_dresser_fallen },
+    finish.wearing(index, Outfit { ..own, wool_rows: (own.wool_rows + 1) % 9 }),
+    finish.wearing(index, Outfit { ..own, accidents: own.accidents.reversed() }),
+  ]
+
+  // The caption doesn't say who has the patches, the heads or the accidents.
+  for (given, taken) in [
+    (Outfit { ..own, patches: neighbor.patches }, Outfit { ..neighbor, patches: own.patches }),
+    (Outfit { ..own, has_head: neighbor.has_head }, Outfit { ..neighbor, has_head: own.has_head }),
+    (
+      Outfit { ..own, accidents: [] },
+      Outfit { ..neighbor, accidents: own.accidents + neighbor.accidents },
+    ),
+  ] {
+    found.push(finish.wearing(index, given).wearing(next, taken))
+  }
+
+  found
+}
+
+test "two finishes share a panel just when their pictures and words are the same" (
+  venue: Venue,
+  seed: u32,
+) {
+  set_time_limit(120s)
+  var dice = random.new(seed), finish = Panel.of(venue, venue.open())
+  size = finish.outfits.size
+  for edit outfit in finish.outfits {
+    outfit = Outfit {
+      wool_rows: dice.below(9),
+      patches: dice.below(7),
+      has_head: dice.below(4) > 0,
+    }
+  }
+
+  for prop in venue.open().props {
+    if prop.kind.is_accident() and dice.below(2) == 0 {
+      finish.outfits[dice.below(size)].accidents.push(prop.kind)
+    }
+  }
+
+  for other in near_misses(finish, dice.below(size)) {
+    expect_one_panel_just_if_alike(finish, other)
+  }
+}
+
+test "a row of wool makes a new panel just when it shows, behind all that a mannequin can catch" {
+  set_time_limit(120s)
+  venue = all_venues[each(0..all_venues.size)]
+  accidents = venue.open().props.map(prop => prop.kind).filter(kind => kind.is_accident())
+  finishes = List.filled_by(9, wool_rows => {
+    Panel.of(venue, venue.open()).wearing(0, Outfit { wool_rows, patches: 6, accidents })
+  })
+
+  for rows in 0..8 {
+    expect_one_panel_just_if_alike(finishes[rows], finishes[rows + 1])
+  }
+}
+
+test "a patch that's hidden under a sweater still shows whose it is" {
+  set_time_limit(120s)
+  finish = Panel.of(:shop(:emporium), Shop.emporium.open())
+  index = each(0..3)
+  for patches in 0..6 {
+    (fewer, more) =
+      (Outfit { wool_rows: 8, patches }, Outfit { wool_rows: 8, patches: patches + 1 })
+    expect_one_panel_just_if_alike(
+      finish.wearing(index, fewer).wearing(index + 1, more),
+      finish.wearing(index, more).wearing(index + 1, fewer),
+    )
+  }
 }

@@ -1,6 +1,6 @@
 // Helpers for tests that read a picture back.
 import ./glass { Glass, Piece }
-import ./shapes { Spot }
+import ./shapes { Spot, between, bounds }
 import ./tints { Tint }
 
 // A hand, and the sliver round it where the thing that it touches has to show.
@@ -86,4 +86,16 @@ pub fn words_in(glass: Glass) -> List<Text> {
   }
 
   found
+}
+
+// Whether some pane of `glass` is in view at a spot where `other` has another color.
+pub fn has_pane_unlike(glass: Glass, other: Glass) -> Bool {
+  glass.pieces.any(piece => {
+    if piece.finish != :pane or other.pieces.has(piece) { return false }
+    (low, high) = bounds(piece.outline)
+    piece.outline.any(corner => {
+      spot = between(between(low, high, 0.5), corner, 0.7)
+      pieces_near(glass, spot, 0).last() == piece and tint_at(other, spot) != piece.tint
+    })
+  })
 }
