@@ -20,7 +20,7 @@ It's written in Stet, whose pages are experimental, and has been tried only in C
 - **Once no pull is left,** a fresh press skips to the panel, and the button says "Tap to skip". On the way, a skip shows each catch that's left, for as long as waiting would have, and the button says "Skipping to the panel". That press does nothing else, however long it's held, and nor does another before the glass begins to set. A button that's still down from a snapped thread doesn't skip. The window turns out just as if you'd waited, and of the skipped noises you hear only the panel's music.
 - **On a panel,** tap for the next window or hold to try again. Its three candles are for a true pull, a whole dress and catching nothing else.
 
-"Show me" plays the window perfectly and hands it back, and earns no panel. R starts the window again. The Cathedral keeps your panels in this browser, and saves any of them as a picture. Windows that turn out just alike share a panel, which moves to the front and says how many times it was finished. A panel in the older kind of save counts as one finish. Panels are shown twelve at a time, and the last "Show older panels" hands the focus to the first Save button that it shows.
+"Show me" plays the window perfectly and hands it back, and earns no panel. R starts the window again. The Cathedral keeps your panels in this browser, and saves any of them as a picture. Finishes whose picture, title and caption are the same share a panel, which moves to the front and says how many times it was finished. A panel in the older kind of save counts as one finish. Panels are shown twelve at a time, and the last "Show older panels" hands the focus to the first Save button that it shows.
 
 Every panel's picture names its shop, and any day. There the chandelier doesn't hide the cat, and the fallen manager lies clear of the partner. Each mannequin's ground thaws by its own share of the patches, so a whole dress stands on grass, and a mannequin with no silk in snow. The fallen dresser's head stays in view. The button stops saying "Hold to pull" once no pull is left, which in a row is as soon as you've let go.
 
@@ -86,7 +86,8 @@ That nothing crashes or hangs is only tested. No proof covers a picture, or how 
 
 **Every finished window becomes a panel, accidents included, with halos for the fallen.**
 - Proved: too little pull always leaves wool, and too much always costs the head once it's let go. An outfit has every accident that its mannequin caught, and no silk or prop that it didn't. Any silk that was wound on gives at least one patch, and a part-made dress is right to within a patch. No catch is forgotten, nor is the dresser's fall, and the panel has every outfit and that fall. Each candle is lit just when every mannequin has earned it, and only a perfect window has three.
-- Proved: given the finishes in order, each has a panel and is counted once, and the last one finished is at the front. Finishes that are saved exactly alike share a panel. That doesn't cover two that only look alike, and those can hang twice (see REVIEWS.md). A shop's or a day's candles are those of its own best panel. Reading the finishes from storage, and showing their order and counts, are only tested.
+- Proved: given the finishes in order, each has a panel and is counted once, and the last one finished is at the front. No panel hangs twice. A finish's panel is in its own shop or day and has its own candles, so sharing one opens and shuts no day. A shop's or a day's candles are those of its own best panel. Reading the finishes from storage, and showing their order and counts, are only tested.
+- Tested: that two finishes share a panel just when their pictures and words are the same, over a sample of finishes that differ as little as they can. Also that a row of wool or a patch still shows behind what could hide it.
 - Tested: when the thread snaps, the count of candles, the titles and captions, and that each outfit, accident and halo is drawn on the panel, with the name of its shop and any day. Also that nothing covers the cat on Day 8, that the manager is clear of the partner, and that the page saves the panel once, even from two tabs at the same moment, puts it first even if the clock has been set back, and keeps it through a reload, a spell of full storage, and the loss of local storage that a crash can cause.
 - Checked at run time: a saved panel is shown only if it has an outfit, with its wool and patches in range. One that can't be read stays in storage and hides no other, which is tested.
 

@@ -685,7 +685,7 @@ test "a bare click neither ends a key's pull, nor waits for a key that's left ov
 
 fn open_cathedral_of(count: Size) -> BrowserTab {
   panels = List.filled_by(count, index => {
-    Panel { shop: :rung, outfits: [Outfit { wool_rows: index / 7, patches: index % 7 }] }
+    Panel { shop: :rung, outfits: [Outfit { wool_rows: 2 + index / 7, patches: index % 7 }] }
   })
 
   tab = open_game()

@@ -4,7 +4,7 @@ import ./sale { Day }
 import ./shops { Shop }
 import ./venues { Venue }
 
-// Windows that turn out just alike share a panel. The one that was finished last is at the end.
+// Windows that look and read alike share a panel. The one that was finished last is at the end.
 pub type Collection { pub readonly panels: List<Panel> = [], finishes: List<Panel> = [] }
   claim @panels.last() == @finishes.last()
   // Every finish has a panel, and no panel hangs twice.
@@ -14,16 +14,23 @@ pub type Collection { pub readonly panels: List<Panel> = [], finishes: List<Pane
 
 // The oldest finish comes first.
 pub fn Collection.of(finishes: [Panel]) -> Collection {
-  claim every panel: Panel { result.panels.has(panel) == finishes.has(panel) }
-  claim result.panels.last() == finishes.last()
+  spec shown = finishes.map(finish => finish.as_shown())
+  claim every panel: Panel { result.panels.has(panel) == shown.has(panel) }
+  claim result.panels.last() == shown.last()
 
   // Each finish is counted exactly once.
   claim every panel: Panel {
-    result.times_finished(panel) == finishes.count(other => other == panel)
+    result.times_finished(panel) == shown.count(other => other == panel)
+  }
+
+  // Sharing a panel neither earns nor loses a perfect window, and so opens and shuts no day.
+  claim every venue: Venue {
+    result.has_perfect(venue)
+      == any finish in finishes { finish.venue() == venue and finish.is_perfect() }
   }
 
   var whole = Collection {}
-  for panel in finishes { whole.add(panel) }
+  for finish in finishes { whole.add(finish.as_shown()) }
   whole
 }
 

@@ -72,14 +72,15 @@ test "a tap goes to the next day, or if that's shut, to the first that isn't per
   expect collection.venue_after(:day(:fifth)) == :day(:third)
 }
 
+fn words_of(panel: Panel) -> List<Text> { [panel.title(), panel.venue().name(), panel.account()] }
+
 fn expect_one_panel_just_if_alike(first: Panel, second: Panel) {
   hung = Collection.of([first, second]).panels
-  words = [first, second].map(finish => (finish.title(), finish.account()))
   if hung.size == 1 {
-    picture = shrine(hung[0])
-    expect shrine(first) == picture and shrine(second) == picture
-    expect words.all(pair => pair == (hung[0].title(), hung[0].account()))
-  } else if words[0] == words[1] {
+    for finish in [first, second] {
+      expect shrine(finish) == shrine(hung[0]) and words_of(finish) == words_of(hung[0])
+    }
+  } else if words_of(first) == words_of(second) {
     (these, those) = (shrine(hung[0]), shrine(hung[1]))
     expect has_pane_unlike(these, those) or has_pane_unlike(those, these)
   }

@@ -65,6 +65,11 @@ fn patches_on(mannequin: Mannequin) -> Int {
   (wound_on * dress_patches / (mannequin.stand.wool - full_turn)).clamp(1, dress_patches)
 }
 
+// Both sleeves are drawn whole until the last row has gone.
+pub fn Outfit.as_shown(self) -> Outfit {
+  if 0 < @wool_rows < sleeve_rows { Outfit { ..self, wool_rows: sleeve_rows } } else { self }
+}
+
 pub fn Outfit.is_well_pulled(self) -> Bool { @wool_rows == 0 and @has_head }
 
 pub fn Outfit.is_dressed(self) -> Bool { @patches == dress_patches }

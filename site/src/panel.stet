@@ -44,6 +44,16 @@ pub fn Panel.of(venue: Venue, display: Display) -> Panel {
   }
 }
 
+// This leaves out whatever neither the picture nor the words show, so it's the same for any two
+// panels that look and read alike.
+pub fn Panel.as_shown(self) -> Panel {
+  // Sharing a panel changes no candle.
+  claim result.venue() == @venue() and result.is_perfect() == @is_perfect()
+  claim every virtue: Virtue { result.has(virtue) == @has(virtue) }
+
+  Panel { ..self, shop: @venue().host(), outfits: @outfits.map(outfit => outfit.as_shown()) }
+}
+
 pub fn Panel.has(self, virtue: Virtue) -> Bool {
   // Any one mannequin can put a candle out, and only by the fault that it stands for.
   claim result == not any outfit in @outfits {
