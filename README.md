@@ -86,7 +86,7 @@ That nothing crashes or hangs is only tested. No proof covers a picture, or how 
 
 **Every finished window becomes a panel, accidents included, with halos for the fallen.**
 - Proved: too little pull always leaves wool, and too much always costs the head once it's let go. An outfit has every accident that its mannequin caught, and no silk or prop that it didn't. Any silk that was wound on gives at least one patch, and a part-made dress is right to within a patch. No catch is forgotten, nor is the dresser's fall, and the panel has every outfit and that fall. Each candle is lit just when every mannequin has earned it, and only a perfect window has three.
-- Proved: given the finishes in order, each has a panel and is counted once, and the last one finished is at the front. No panel hangs twice. A finish's panel is in its own shop or day and has its own candles, so sharing one opens and shuts no day. A shop's or a day's candles are those of its own best panel. Reading the finishes from storage, and showing their order and counts, are only tested.
+- Proved: given the finishes in order, each has a panel and is counted once, and the last one finished is at the front. Finishes that are saved exactly alike share a panel. Sharing one never moves a finish to another shop or day, changes its candles, or opens or shuts a day. A shop's or a day's candles are those of its own best panel. Reading the finishes from storage, and showing their order and counts, are only tested.
 - Tested: that two finishes share a panel just when their pictures and words are the same, over a sample of finishes that differ as little as they can. Also that a row of wool or a patch still shows behind what could hide it.
 - Tested: when the thread snaps, the count of candles, the titles and captions, and that each outfit, accident and halo is drawn on the panel, with the name of its shop and any day. Also that nothing covers the cat on Day 8, that the manager is clear of the partner, and that the page saves the panel once, even from two tabs at the same moment, puts it first even if the clock has been set back, and keeps it through a reload, a spell of full storage, and the loss of local storage that a crash can cause.
 - Checked at run time: a saved panel is shown only if it has an outfit, with its wool and patches in range. One that can't be read stays in storage and hides no other, which is tested.

@@ -1,5 +1,7 @@
 # Reviews
 
+The three bugs below have since been fixed, and so has the snow on the wrong side of a panel. The owner wants no change for the other questions.
+
 ## 2027-01-08, a second review, of f8d9a97
 
 It looked where the review below didn't, all in the built page in Chromium, and found two bugs. The bug in that review is still open.
