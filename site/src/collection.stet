@@ -30,7 +30,12 @@ pub fn Collection.of(finishes: [Panel]) -> Collection {
   }
 
   var whole = Collection {}
-  for finish in finishes { whole.add(finish.as_shown()) }
+  for at, finish in finishes {
+    invariant whole.finishes == shown[..at]
+
+    whole.add(finish.as_shown())
+  }
+
   whole
 }
 
