@@ -14,6 +14,8 @@ import ./venues { Venue, all_venues }
 
 with test_tabs
 
+const flawless = "Perfectly dressed, and all the snow has melted."
+
 // Every frame is really painted, so these tests have few of them.
 fn open_game(rate: Int = 10) -> BrowserTab {
   tab = open_blank_tab()
@@ -46,11 +48,54 @@ test "each shop can be visited" {
 
 fn caption(tab: BrowserTab) -> Text { tab.texts(css(".play [role=status]")).join("") }
 
-fn pull(tab: BrowserTab, delay: Duration, hold: Duration) {
+// Plain `space` is pressed wherever the focus is.
+type Input =
+  | space
+  | space_on_button
+  | enter
+  | mouse
+  | finger_on_button
+  | finger_on_window
+  | bare_click
+
+fn put_down(tab: BrowserTab, input: Input) {
+  if input is :space_on_button | :enter { tab.focus(css(".pull")) }
+  match input {
+    :space | :space_on_button => tab.key_down("space")
+    :enter => tab.key_down("enter")
+    :mouse => {
+      tab.hover(css(".pull"))
+      tab.pointer_down()
+    }
+    :finger_on_button => tab.finger_down(css(".pull"), 40, 20)
+    :finger_on_window => tab.finger_down(css("canvas"), 100, 100)
+    :bare_click => bare_click(tab)
+  }
+}
+
+fn lift(tab: BrowserTab, input: Input) {
+  match input {
+    :space | :space_on_button => tab.key_up("space")
+    :enter => tab.key_up("enter")
+    :mouse => tab.pointer_up()
+    :finger_on_button | :finger_on_window => tab.finger_up()
+    :bare_click => bare_click(tab)
+  }
+}
+
+fn bare_click(tab: BrowserTab) { tab.fire_event(css(".pull"), "click") }
+
+fn pull(tab: BrowserTab, delay: Duration, hold: Duration, input: Input = :space) {
   wait(delay)
-  tab.key_down("space")
+  put_down(tab, input)
   wait(hold)
-  tab.key_up("space")
+  lift(tab, input)
+}
+
+// One bare click is a whole tap.
+fn tap(tab: BrowserTab, input: Input) {
+  put_down(tab, input)
+  if input != :bare_click { lift(tab, input) }
 }
 
 fn wait_for_panel(tab: BrowserTab) {
@@ -62,7 +107,7 @@ test "a well-timed pull dresses the window, and a tap goes on to the next shop" 
   tab = open_game()
   pull(tab, 2500ms, 2500ms)
   wait_for_panel(tab)
-  expect caption(tab) == "Perfectly dressed, and all the snow has melted."
+  expect caption(tab) == flawless
   tab.press("space")
   expect tab.name_of(css(".stage canvas")) == "The window of The Jubilee Stores"
 }
@@ -310,21 +355,12 @@ test "a fast canvas paints every tick of the spin back" {
 }
 
 test "the cathedral shows the newest twelve panels, and the rest when asked" {
-  panels = List.filled_by(13, index => {
-    Panel {
-      shop: if index == 0 { :rung } else { :jubilee },
-      outfits: [Outfit { wool_rows: 1 - index / 7, patches: index % 7 }],
-    }
-  })
-
-  tab = open_game()
-  tab.store(:local, "cathedral", old_save_of(panels.map(panel => json.encode(panel))))
-  tab.click("Cathedral")
+  tab = open_cathedral_of(13)
   expect tab.count(css("figure")) == 12
   tab.click("Show older panels")
   captions = tab.texts(css("figcaption p"))
   expect captions[0] == "The Jubilee Stores. The silk melted 83% of the snow."
-  expect captions[12] == "Rung & Rung. Too little pull: there's wool left. No silk went on."
+  expect captions[12] == "Thimble & Daughters. No silk went on."
   expect not tab.is_visible("Show older panels")
 }
 
@@ -397,12 +433,19 @@ fn botch(tab: BrowserTab, shop: Shop) {
   wait(2s)
 }
 
-// The shop of each panel in the cathedral, with the newest first.
-fn signs_in_cathedral(tab: BrowserTab) -> List<Text> {
+// What the cathedral says, with the newest panel first. Each caption begins with that panel's sign.
+data Wording { heading: Text, signs: List<Text>, captions: List<Text> }
+
+fn read_cathedral(tab: BrowserTab) -> Wording {
   tab.click("Cathedral")
-  signs = tab.texts(css("figcaption strong")).map(words => words.replace(".", ""))
+  wording = Wording {
+    heading: tab.texts(css(".cathedral hgroup p")).join(""),
+    signs: tab.texts(css("figcaption strong")).map(words => words.replace(".", "")),
+    captions: tab.texts(css("figcaption p")),
+  }
+
   tab.press("escape")
-  signs
+  wording
 }
 
 // A browser that's killed can lose its last minute of local storage, which here is all of it.
@@ -414,9 +457,9 @@ fn crash(tab: BrowserTab) {
 test "a panel outlasts a crash of the browser" {
   tab = open_game(rate: 4)
   botch(tab, :rung)
-  expect signs_in_cathedral(tab) == ["Rung & Rung"]
+  expect read_cathedral(tab).signs == ["Rung & Rung"]
   crash(tab)
-  expect signs_in_cathedral(tab) == ["Rung & Rung"]
+  expect read_cathedral(tab).signs == ["Rung & Rung"]
 }
 
 type Mishap = reload | crash | stale_tab | full_disk
@@ -439,11 +482,11 @@ test "whatever befalls the browser at each save, it keeps every panel, in order"
       :full_disk => {}
     }
 
-    expect signs_in_cathedral(tab) == signs
+    expect read_cathedral(tab).signs == signs
   }
 
   tab.reload()
-  expect signs_in_cathedral(tab) == signs
+  expect read_cathedral(tab).signs == signs
 }
 
 fn saved_triumph(shop: Str) -> Text {
@@ -455,7 +498,7 @@ fn old_save_of(panels: [Text]) -> Text { json.object().raw_list("panels", panels
 test "a panel from an unknown shop doesn't empty the cathedral" {
   tab = open_game()
   tab.store(:local, "cathedral", old_save_of([saved_triumph("rung"), saved_triumph("hatter")]))
-  expect signs_in_cathedral(tab) == ["Rung & Rung"]
+  expect read_cathedral(tab).signs == ["Rung & Rung"]
 }
 
 test "a damaged panel hides no other, wherever it's saved, and is left as it was" {
@@ -482,19 +525,11 @@ test "a damaged panel hides no other, wherever it's saved, and is left as it was
     tab.store(:local, "cathedral", old_save_of(older))
     for index, text in reverse newer { tab.store_file("panels/{index}", text.bytes) }
     tab.reload()
-    expect signs_in_cathedral(tab)
+    expect read_cathedral(tab).signs
       == ["Thimble & Daughters", "Pomfret's Outfitters", "The Jubilee Stores", "Rung & Rung"]
     expect tab.stored(:local, "cathedral") == old_save_of(older)
     expect tab.stored_file("panels/{position}")?.text() == bad
   }
-}
-
-// The cathedral's heading, and then each panel's caption.
-fn words_in_cathedral(tab: BrowserTab) -> List<Text> {
-  tab.click("Cathedral")
-  words = tab.texts(css(".cathedral hgroup p, figcaption p"))
-  tab.press("escape")
-  words
 }
 
 const woolly = "Too little pull: there's wool left. No silk went on."
@@ -510,14 +545,13 @@ test "a window that turns out like an earlier one brings its panel to the front,
     wait(2s)
   }
 
-  wanted: List<Text> = [
-    "2 panels. 0 of 8 shops and 0 of 16 days perfectly dressed.",
-    "Thimble & Daughters. {woolly} Finished 2 times.",
-    "Rung & Rung. {woolly}",
-  ]
-  expect words_in_cathedral(tab) == wanted
-  tab.reload()
-  expect words_in_cathedral(tab) == wanted
+  for _ in 0..2 {
+    cathedral = read_cathedral(tab)
+    expect cathedral.heading == "2 panels. 0 of 8 shops and 0 of 16 days perfectly dressed."
+    expect cathedral.captions
+      == ["Thimble & Daughters. {woolly} Finished 2 times.", "Rung & Rung. {woolly}"]
+    tab.reload()
+  }
 }
 
 test "finishes that are already saved count once each, in either kind of save" {
@@ -527,14 +561,14 @@ test "finishes that are already saved count once each, in either kind of save" {
     tab.store_file("panels/{index}", saved_triumph(shop).bytes)
   }
 
-  perfect = "Perfectly dressed, and all the snow has melted."
-  expect words_in_cathedral(tab) == [
-    "5 panels. 5 of 8 shops and 0 of 16 days perfectly dressed.",
-    "Thimble & Daughters. {perfect} Finished 2 times.",
-    "Rung & Rung. {perfect} Finished 3 times.",
-    "Pomfret's Outfitters. {perfect}",
-    "The Jubilee Stores. {perfect} Finished 2 times.",
-    "Castor & Pollux. {perfect}",
+  cathedral = read_cathedral(tab)
+  expect cathedral.heading == "5 panels. 5 of 8 shops and 0 of 16 days perfectly dressed."
+  expect cathedral.captions == [
+    "Thimble & Daughters. {flawless} Finished 2 times.",
+    "Rung & Rung. {flawless} Finished 3 times.",
+    "Pomfret's Outfitters. {flawless}",
+    "The Jubilee Stores. {flawless} Finished 2 times.",
+    "Castor & Pollux. {flawless}",
   ]
 }
 
@@ -546,7 +580,7 @@ test "two tabs that finish just alike at the same moment count twice" {
   for tab in tabs { tab.key_up("space") }
   wait(5s)
   for tab in tabs {
-    expect words_in_cathedral(tab)[1..] == ["Thimble & Daughters. {woolly} Finished 2 times."]
+    expect read_cathedral(tab).captions == ["Thimble & Daughters. {woolly} Finished 2 times."]
   }
 }
 
@@ -556,10 +590,8 @@ test "the window that was finished last is first, even after the clock has been 
   tab.store_file("panels/{key}", saved_triumph("twins").bytes)
   for shop in [Shop.thimble, :rung, :thimble] { botch(tab, shop) }
   tab.reload()
-  expect signs_in_cathedral(tab) == ["Thimble & Daughters", "Rung & Rung", "Castor & Pollux"]
+  expect read_cathedral(tab).signs == ["Thimble & Daughters", "Rung & Rung", "Castor & Pollux"]
 }
-
-fn bare_click(tab: BrowserTab) { tab.fire_event(css(".pull"), "click") }
 
 test "bare clicks dress a window and go on to the next, where a mouse's click is still a tap" {
   tab = open_game()
@@ -569,7 +601,7 @@ test "bare clicks dress a window and go on to the next, where a mouse's click is
   }
 
   wait(2s)
-  expect caption(tab) == "Perfectly dressed, and all the snow has melted."
+  expect caption(tab) == flawless
   wait_for_panel(tab)
   bare_click(tab)
   expect tab.name_of(css("canvas")) == "The window of The Jubilee Stores"
@@ -582,28 +614,17 @@ test "bare clicks dress a window and go on to the next, where a mouse's click is
   expect caption(tab) == Shop.jubilee.advice
 }
 
-type Input = space | enter | mouse | finger | bare_click
-
-fn tap_with(tab: BrowserTab, input: Input) {
-  match input {
-    :space | :enter => tab.press_in(css(".pull"), input.name)
-    :mouse => tab.click(css(".pull"))
-    :finger => tab.tap(css(".pull"))
-    :bare_click => bare_click(tab)
-  }
-}
-
 test "every kind of press counts once at every stage, and only a bare click on a ready dresser holds" {
   set_time_limit(120s)
   input = Input.all[each(0..Input.all.size)]
   tab = open_game(rate: 4)
   tab.click("Show me")
-  tap_with(tab, input)
+  tap(tab, input)
   expect tab.is_visible("Hold to pull") and not is_button_down(tab)
 
-  tap_with(tab, input)
+  tap(tab, input)
   expect is_button_down(tab) == (input == :bare_click)
-  tap_with(tab, input)
+  tap(tab, input)
   expect not is_button_down(tab)
 
   pull(tab, 0s, 500ms)
@@ -611,13 +632,13 @@ test "every kind of press counts once at every stage, and only a bare click on a
   expect caption(tab).starts_with("It spins back")
   expect becomes_true(3s, () => tab.is_visible(hasty))
   for (next_stage, delay) in [("The glass is setting", 250ms), ("Tap for the next shop", 750ms)] {
-    tap_with(tab, input)
+    tap(tab, input)
     expect not is_button_down(tab)
     wait(delay)
     expect tab.is_visible(next_stage)
   }
 
-  tap_with(tab, input)
+  tap(tab, input)
   expect tab.name_of(css("canvas")) == "The window of The Jubilee Stores"
   expect not is_button_down(tab)
 }
@@ -683,9 +704,10 @@ test "a bare click neither ends a key's pull, nor waits for a key that's left ov
   expect caption(tab) == hasty
 }
 
+// No two of its panels have the same caption.
 fn open_cathedral_of(count: Size) -> BrowserTab {
   panels = List.filled_by(count, index => {
-    Panel { shop: :rung, outfits: [Outfit { wool_rows: 2 + index / 7, patches: index % 7 }] }
+    Panel { shop: Shop.all[index / 7], outfits: [Outfit { wool_rows: 0, patches: index % 7 }] }
   })
 
   tab = open_game()
@@ -745,35 +767,11 @@ ChosenFrames is Frames {
   }
 }
 
-fn pull_with(tab: BrowserTab, input: Input, delay: Duration, hold: Duration) {
-  wait(delay)
-  match input {
-    :space | :enter => {
-      tab.focus(css(".pull"))
-      tab.key_down(input.name)
-    }
-    :mouse => {
-      tab.hover(css(".pull"))
-      tab.pointer_down()
-    }
-    :finger => tab.finger_down(css("canvas"), 100, 100)
-    :bare_click => bare_click(tab)
-  }
-
-  wait(hold)
-  match input {
-    :space | :enter => tab.key_up(input.name)
-    :mouse => tab.pointer_up()
-    :finger => tab.finger_up()
-    :bare_click => bare_click(tab)
-  }
-}
-
 test "a tap that begins between two frames, late in a stall, winds nothing"
     with Frames = ChosenFrames { first_gap: 400, gap: 17 } {
   set_time_limit(120s)
   tab = open_game(rate: 60)
-  pull_with(tab, Input.all[each(0..Input.all.size)], 350ms, 100ms)
+  pull(tab, 350ms, 100ms, input: Input.all[each(0..Input.all.size)])
   wait(50ms)
   expect caption(tab).ends_with("Wait for your partner…")
 }
@@ -781,11 +779,16 @@ test "a tap that begins between two frames, late in a stall, winds nothing"
 test "a pull that begins and ends between two frames winds as far on any screen"
     with Frames = ChosenFrames { first_gap: 200, gap: 200 } {
   set_time_limit(120s)
-  (input, rate) = each((Input.space, 50), (Input.space, 5), (Input.mouse, 5), (Input.bare_click, 5))
+  (input, rate) = each(
+    (Input.space_on_button, 50),
+    (Input.space_on_button, 5),
+    (Input.mouse, 5),
+    (Input.bare_click, 5),
+  )
   Frames.first_gap = 1000 / F64(rate)
   Frames.gap = 1000 / F64(rate)
   tab = open_game(rate: rate)
-  pull_with(tab, input, 100ms, 1250ms)
+  pull(tab, 100ms, 1250ms, input: input)
   wait(50ms)
 
   // The hand has to come back just as it does from that pull, played tick by tick.
@@ -811,7 +814,7 @@ test "three ways to miss the silk each get their own advice, and share a panel t
     expect caption(tab) == "No silk went on. {advice}"
   }
 
-  expect words_in_cathedral(tab)[1..] == ["Thimble & Daughters. No silk went on. Finished 3 times."]
+  expect read_cathedral(tab).captions == ["Thimble & Daughters. No silk went on. Finished 3 times."]
 }
 
 fn expect_window_of(tab: BrowserTab, venue: Venue) {
@@ -845,7 +848,7 @@ fn play_out(tab: BrowserTab, venue: Venue, pulls: [Pull]) {
 
 fn dress_perfectly(tab: BrowserTab, venue: Venue) {
   play_out(tab, venue, master.pulls_for(venue))
-  expect caption(tab) == "Perfectly dressed, and all the snow has melted."
+  expect caption(tab) == flawless
 }
 
 test "Space alone dresses the eight shops and then the sixteen days, with the cathedral after each"
@@ -885,13 +888,15 @@ fn choose(tab: BrowserTab, day: Day) {
   tab.click(Venue.day(day).name())
 }
 
-// Spoils every pull, and waits for the panel.
-fn spoil(tab: BrowserTab) {
+// Spoils every pull, and skips to the panel.
+fn spoil(tab: BrowserTab, venue: Venue) {
+  if venue is :day(day) { choose(tab, day) } else { tab.click(venue.name()) }
   while tab.is_visible("Hold to pull") {
-    pull(tab, 0s, 500ms)
+    pull(tab, 250ms, 500ms)
     wait(250ms)
   }
 
+  if tab.is_visible("Tap to skip") { tab.press("space") }
   while not tab.is_visible("or hold to try again") { wait(250ms) }
 }
 
@@ -912,10 +917,9 @@ test "a perfect day opens one more, once, and a tap never leads to a day that's 
 
   for _ in 0..2 {
     expect open_days(tab) == [0, 3, 0, 0] and tab.count(css(".shop .lit")) == 0
-    expect words_in_cathedral(tab) == [
-      "1 panel. 0 of 8 shops and 1 of 16 days perfectly dressed.",
-      "Day 2, The Jubilee Stores. Perfectly dressed, and all the snow has melted. Finished 2 times.",
-    ]
+    cathedral = read_cathedral(tab)
+    expect cathedral.heading == "1 panel. 0 of 8 shops and 1 of 16 days perfectly dressed."
+    expect cathedral.captions == ["Day 2, The Jubilee Stores. {flawless} Finished 2 times."]
 
     // A reload starts the frames' clock again.
     Frames.due = 0
@@ -923,8 +927,7 @@ test "a perfect day opens one more, once, and a tap never leads to a day that's 
   }
 
   for (spoiled, next) in [(Day.second, Day.third), (:fourth, :first)] {
-    choose(tab, spoiled)
-    spoil(tab)
+    spoil(tab, :day(spoiled))
     expect tab.is_visible("Tap for Day {next.number()}")
     tab.press("space")
     expect_window_of(tab, :day(next))
@@ -942,7 +945,7 @@ test "saves from before the Sale keep their shops, and open no more days" {
     tab.store_file("panels/{index}", saved_triumph(shop.name).bytes)
   }
 
-  expect words_in_cathedral(tab)[0] == "8 panels. 8 of 8 shops and 0 of 16 days perfectly dressed."
+  expect read_cathedral(tab).heading == "8 panels. 8 of 8 shops and 0 of 16 days perfectly dressed."
   expect tab.count(css(".shop .lit")) == 24 and open_days(tab) == [0, 0, 0]
 }
 
@@ -1010,8 +1013,6 @@ test "the longest words, with their advice, fit every screen"
 
 fn button_words(tab: BrowserTab) -> List<Text> { tab.texts(css(".pull span, .pull small")) }
 
-const flawless = "Perfectly dressed, and all the snow has melted."
-
 test "every kind of tap skips to the panel once no pull is left, and that's one finish" {
   set_time_limit(120s)
   tab = open_game()
@@ -1019,17 +1020,16 @@ test "every kind of tap skips to the panel once no pull is left, and that's one 
   wait(700ms)
   expect button_words(tab) == ["No pull is left", "Tap to skip"]
   wait(100ms)
-  tap_with(tab, Input.all[each(0..Input.all.size)])
+  tap(tab, Input.all[each(0..Input.all.size)])
   wait(200ms)
   expect tab.is_visible("The glass is setting")
   wait(800ms)
   expect tab.is_visible("Tap for the next shop") and caption(tab) == flawless
   sky = color_at(tab, 430, 280)
   expect sky.r > 2 * sky.b
-  expect words_in_cathedral(tab) == [
-    "1 panel. 1 of 8 shops and 0 of 16 days perfectly dressed.",
-    "Thimble & Daughters. {flawless}",
-  ]
+  cathedral = read_cathedral(tab)
+  expect cathedral.heading == "1 panel. 1 of 8 shops and 0 of 16 days perfectly dressed."
+  expect cathedral.captions == ["Thimble & Daughters. {flawless}"]
   expect tab.count(css(".shop:first-child .lit")) == 3
 }
 
@@ -1046,13 +1046,13 @@ test "a window that's skipped and one that's watched get the same words, and sha
   pull(tab, 5s, 2500ms)
   wait(2700ms)
   expect tab.is_visible("No pull is left") and caption(tab) == words
-  expect words_in_cathedral(tab)[1..] == ["Thimble & Daughters. No silk went on. Finished 2 times."]
+  expect read_cathedral(tab).captions == ["Thimble & Daughters. No silk went on. Finished 2 times."]
 
   // Skipping a window that's already finished doesn't finish it again.
   tab.press("space")
   wait(200ms)
   expect tab.is_visible("The glass is setting")
-  expect words_in_cathedral(tab)[1..] == ["Thimble & Daughters. No silk went on. Finished 2 times."]
+  expect read_cathedral(tab).captions == ["Thimble & Daughters. No silk went on. Finished 2 times."]
 }
 
 test "after a snap, only a fresh press skips" {
@@ -1129,7 +1129,9 @@ test "a tap after the master's last pull takes over, and earns no panel" {
   tab.press("space")
   wait(200ms)
   expect tab.is_visible("Hold to pull") and caption(tab).ends_with("Wait for your partner…")
-  expect words_in_cathedral(tab) == ["0 panels. 0 of 8 shops and 0 of 16 days perfectly dressed."]
+  cathedral = read_cathedral(tab)
+  expect cathedral.heading == "0 panels. 0 of 8 shops and 0 of 16 days perfectly dressed."
+  expect cathedral.captions == []
 }
 
 test "the key that closes the cathedral or the list of days doesn't skip" {
@@ -1189,7 +1191,7 @@ test "a long press during a skip neither tries again nor opens the cathedral" {
   pull(tab, 150ms, 4200ms)
   wait(500ms)
   expect tab.is_visible("Tap for the cathedral") and tab.count(css("dialog")) == 0
-  expect words_in_cathedral(tab)[1..] == ["The Grand Emporium. {flawless}"]
+  expect read_cathedral(tab).captions == ["The Grand Emporium. {flawless}"]
 }
 
 // The spot is measured from the top left corner of the screen.
@@ -1226,23 +1228,18 @@ test "the tap that opens the cathedral neither shuts it nor saves a picture, and
   expect tab.downloads().map(file => file.name) == ["The Triumph of Spring.png"]
 }
 
-// Ends the street or the Sale in a hurry.
-fn reach_last_panel(tab: BrowserTab, is_sale: Bool) {
-  if is_sale { choose(tab, :sixteenth) } else { tab.click("The Grand Emporium") }
-  while tab.is_visible("Hold to pull") { pull(tab, 250ms, 500ms) }
-  wait(250ms)
-  tab.press("space")
-  while not tab.is_visible("Tap for the cathedral") { wait(250ms) }
-}
-
 test "wherever a finger lands, the cathedral opens just as it does for a key" {
   set_time_limit(5m)
-  (width, height, is_sale) = each((390, 800, true), (844, 390, false), (1024, 768, false))
+  (width, height, last) = each(
+    (390, 800, Venue.day(:sixteenth)),
+    (844, 390, Venue.shop(:emporium)),
+    (1024, 768, Venue.shop(:emporium)),
+  )
   tab = open_on_phone()
   tab.set_frame_rate(4)
   tab.resize(width, height)
-  if is_sale { open_every_day(tab) }
-  reach_last_panel(tab, is_sale)
+  if last is :day(_) { open_every_day(tab) }
+  spoil(tab, last)
   play = tab.bounding_box(css(".play"))
   tab.press("space")
 
@@ -1256,7 +1253,8 @@ test "wherever a finger lands, the cathedral opens just as it does for a key" {
   expect spots.size >= 3
   for (x, y) in spots {
     tab.press("escape")
-    reach_last_panel(tab, is_sale)
+    spoil(tab, last)
+    expect tab.is_visible("Tap for the cathedral")
     tap_at(tab, x, y)
     wait(1s)
     expect tab.is_visible("The Cathedral") and tab.is_focused("Back to the street")
@@ -1296,7 +1294,7 @@ test "two pulls that leave the same woolly sleeves share a panel, through a relo
   tab = open_game()
   finish_with_holds(tab, [1400ms, 1700ms])
   for _ in 0..2 {
-    expect words_in_cathedral(tab)[1..] == ["{sleeves} Finished 2 times."]
+    expect read_cathedral(tab).captions == ["{sleeves} Finished 2 times."]
     expect tab.count(css(".shop:first-child .lit")) == 2
     tab.reload()
   }
@@ -1321,6 +1319,6 @@ test "saved finishes that look alike add up, in either kind of save" {
   tab = open_game(rate: 4)
   tab.store(:local, "cathedral", old_save_of(saves))
   for index, text in saves { tab.store_file("panels/{index}", text.bytes) }
-  expect words_in_cathedral(tab)[1..] == ["{sleeves} Finished 4 times."]
+  expect read_cathedral(tab).captions == ["{sleeves} Finished 4 times."]
   expect tab.count(css(".shop:first-child .lit")) == 2
 }
