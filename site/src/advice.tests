@@ -56,7 +56,8 @@ fn measured(tick: Int, targets: [Int]) -> (Text, Int) {
   ("{seconds} s too early.", tick + 6 * tenths)
 }
 
-// The ticket's rule, after "you". It also checks that doing as it says works.
+// The words after "you", by the rule under "Advice" in README.md. It also checks that doing as they
+// say works.
 fn advice_by_hand(all: [Press], press: Press, release: Int) -> Text {
   if press.is_good {
     (words, moved) = measured(release, press.greens)

@@ -1,6 +1,7 @@
 import random
 import ./art/inspect { has_pane_unlike }
 import ./art/shrine { shrine }
+import ./helpers { hazards }
 import ./outfit { Outfit }
 import ./venues { all_venues }
 
@@ -146,7 +147,7 @@ test "two finishes share a panel just when their pictures and words are the same
 test "a row of wool makes a new panel just when it shows, behind all that a mannequin can catch" {
   set_time_limit(120s)
   venue = all_venues[each(0..all_venues.size)]
-  accidents = venue.open().props.map(prop => prop.kind).filter(kind => kind.is_accident())
+  accidents = hazards(venue)
   finishes = List.filled_by(9, wool_rows => {
     Panel.of(venue, venue.open()).wearing(0, Outfit { wool_rows, patches: 6, accidents })
   })

@@ -35,7 +35,8 @@ pub fn Day.next(self) -> Day? { Day.all.get(Int(self) + 1) }
 
 pub fn Day.open(self) -> Display { Display(@stands(), @props()) }
 
-// Each row takes one pull. As in the shops, art/scene.tests lists any tick that a chance has wrong.
+// Each row takes one pull. As in the shops, two_greens.tests lists any tick that a chance has
+// wrong.
 fn Day.stands(self) -> List<Stand> {
   match self {
     :first => row([640], Chance { from: 286, until: 337 }, wool: 1080, limit: 1380)

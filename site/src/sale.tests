@@ -1,5 +1,7 @@
 import ./by_hand { before_each_pull, presses }
+import ./helpers { hazards }
 import ./props { Kind }
+import ./venues { Venue, all_venues }
 
 // Plays a window to its end, with holds of one length, of which the first begins at `press`.
 fn played(take display: Display, press: Int, hold: Int) -> Display {
@@ -16,10 +18,6 @@ fn grouping(display: Display) -> List<Int> {
   List.filled_by(firsts.size - 1, pull => firsts[pull + 1] - firsts[pull])
 }
 
-fn kinds_in(display: Display) -> List<Kind> {
-  Kind.all.filter(kind => kind.is_accident() and display.props.any(prop => prop.kind == kind))
-}
-
 test "the eight shops host the days in order, twice over" {
   expect Day.all.map(day => day.host()) == Shop.all[..] + Shop.all
   expect (Day.first.number(), Day.sixteenth.number()) == (1, 16)
@@ -31,16 +29,19 @@ test "no two windows have the same sign, or the same hint" {
 }
 
 test "no two windows have both the same grouping and the same kinds of prop" {
-  windows = Shop.all.map(shop => shop.open()) + Day.all.map(day => day.open())
-  expect Set.of(windows.map(window => (grouping(window).sorted(), kinds_in(window)))).size == 24
+  layouts = all_venues.map(venue => {
+    (grouping(venue.open()).sorted(), Kind.all.filter(kind => hazards(venue).has(kind)))
+  })
+
+  expect Set.of(layouts).size == 24
 }
 
 test "every day has two props to avoid besides the partner, and each can be caught" {
-  window = Day.all[each(0..Day.all.size)].open()
-  var missing = kinds_in(window)
-  expect missing.count(kind => kind != :partner) >= 2
+  venue = Venue.day(Day.all[each(0..Day.all.size)])
+  var missing = hazards(venue)
+  expect Set.of(missing.filter(kind => kind != :partner)).size >= 2
   for press in 0..540 by 10 {
-    outfits = played(window, press, 150).outfits()
+    outfits = played(venue.open(), press, 150).outfits()
     missing.retain(kind => outfits.all(outfit => not outfit.accidents.has(kind)))
   }
 

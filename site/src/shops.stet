@@ -22,7 +22,7 @@ pub fn Shop.next(self) -> Shop? { Shop.all.get(Int(self) + 1) }
 pub fn Shop.open(self) -> Display { Display(@stands(), @props()) }
 
 // A chance takes too many plays to find in a frame, or in a build. So they're written out here, and
-// art/scene.tests plays every pull and lists any tick that's wrong.
+// two_greens.tests plays every pull and lists any tick that's wrong.
 fn Shop.stands(self) -> List<Stand> {
   match self {
     :thimble => [

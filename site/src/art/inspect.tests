@@ -88,13 +88,14 @@ pub fn words_in(glass: Glass) -> List<Text> {
   found
 }
 
-// Whether some pane of `glass` is in view at a spot where `other` has another color.
-pub fn has_pane_unlike(glass: Glass, other: Glass) -> Bool {
+// Whether some pane of `glass` is in view at a spot where `other` has another color. The spots
+// that it tries are `off_center` of the way from each pane's middle to its corners.
+pub fn has_pane_unlike(glass: Glass, other: Glass, off_center: F64 = 0.7) -> Bool {
   glass.pieces.any(piece => {
     if piece.finish != :pane or other.pieces.has(piece) { return false }
     (low, high) = bounds(piece.outline)
     piece.outline.any(corner => {
-      spot = between(between(low, high, 0.5), corner, 0.7)
+      spot = between(between(low, high, 0.5), corner, off_center)
       pieces_near(glass, spot, 0).last() == piece and tint_at(other, spot) != piece.tint
     })
   })

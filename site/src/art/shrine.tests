@@ -1,8 +1,11 @@
 import ../display { Pull }
+import ../helpers { hazards }
 import ../props { Kind }
 import ../venues { Venue, all_venues }
 import ./glass { Piece }
-import ./inspect { count_panes, includes, overlaps, pieces_near, tint_at, words_in }
+import ./inspect {
+  count_panes, has_pane_unlike, includes, overlaps, pieces_near, tint_at, words_in,
+}
 import ./shapes { between, bounds }
 
 const perfect = Outfit { wool_rows: 0, patches: 6 }
@@ -39,25 +42,12 @@ fn is_tip_in_view(ray: Piece, glass: Glass) -> Bool {
   pieces_near(glass, between(ray.outline[0], ray.outline[3], 0.5), 0).last() == ray
 }
 
-// Whether some pane of `glass` is in view that isn't in `plainer`.
-fn shows_more_than(glass: Glass, plainer: Glass) -> Bool {
-  glass.pieces.any(piece => {
-    if piece.finish != :pane or plainer.pieces.has(piece) { return false }
-    (low, high) = bounds(piece.outline)
-    pieces_near(glass, between(low, high, 0.5), 0).last() == piece
-  })
-}
-
-fn hazards(venue: Venue) -> List<Kind> {
-  venue.open().props.map(prop => prop.kind).filter(kind => kind.is_accident())
-}
-
 test "a mannequin that caught everything in its shop shows some of each thing" {
   all = hazards(all_venues[each(0..all_venues.size)])
   accidents = if each(true, false) { all.reversed() } else { all }
   for kind in accidents {
     others = accidents.filter(other => other != kind)
-    expect shows_more_than(saint(wearing(accidents), 0), saint(wearing(others), 0))
+    expect has_pane_unlike(saint(wearing(accidents), 0), saint(wearing(others), 0), off_center: 0)
   }
 }
 
