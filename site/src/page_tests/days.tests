@@ -5,7 +5,7 @@ import ../sale { Day }
 import ../shops { Shop }
 import ./helpers {
   ChosenFrames, choose, dress_perfectly, expect_window_of, flawless, is_button_down, open_days,
-  open_game, read_cathedral, saved_triumph, spoil,
+  open_game, read_cathedral, save_as_perfect, saved_triumph, spoil,
 }
 
 with test_tabs
@@ -47,6 +47,16 @@ test "a perfect day opens one more, once, and a tap never leads to a day that's 
   dress_perfectly(tab, :day(:fourth))
   tab.press("space")
   expect_window_of(tab, :day(:fifth))
+}
+
+test "the list says that every day is open once thirteen are perfect, and not at twelve" {
+  (perfect, words, open) =
+    each((12, "Each perfect day opens one more.", 15), (13, "Every day is open.", 16))
+  tab = open_game(rate: 20)
+  save_as_perfect(tab, Day.all[..perfect])
+  expect open_days(tab).size == open
+  tab.click("Spring Sale")
+  expect tab.texts(css(".day-list hgroup p")) == [words]
 }
 
 test "saves from before the Sale keep their shops, and open no more days" {

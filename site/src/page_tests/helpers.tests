@@ -125,12 +125,15 @@ pub fn expect_open_hand(tab: BrowserTab, mannequin: Mannequin) {
 }
 
 // What the cathedral says, with the newest panel first. Each caption begins with that panel's sign.
-pub data Wording { heading: Text, signs: List<Text>, captions: List<Text> }
+pub data Wording { heading: Text, titles: List<Text>, signs: List<Text>, captions: List<Text> }
 
 pub fn read_cathedral(tab: BrowserTab) -> Wording {
   tab.click("Cathedral")
   wording = Wording {
     heading: tab.texts(css(".cathedral hgroup p")).join(""),
+    titles: List.filled_by(tab.count(css("figure")), index => {
+      tab.name_of(css("figure:nth-child({index + 1}) canvas"))
+    }),
     signs: tab.texts(css("figcaption strong")).map(words => words.replace(".", "")),
     captions: tab.texts(css("figcaption p")),
   }
@@ -217,8 +220,8 @@ pub fn saved_triumph(shop: Str) -> Text {
 
 pub fn old_save_of(panels: [Text]) -> Text { json.object().raw_list("panels", panels).finish() }
 
-pub fn open_every_day(tab: BrowserTab) {
-  for day in Day.all {
+pub fn save_as_perfect(tab: BrowserTab, days: [Day]) {
+  for day in days {
     panel = Panel { shop: day.host(), day, outfits: [Outfit { wool_rows: 0, patches: 6 }] }
     tab.store_file("panels/{day.name}", json.encode(panel).bytes)
   }

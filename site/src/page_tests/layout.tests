@@ -4,8 +4,8 @@ import ../display { Pull }
 import ../frames { Frames }
 import ../sale { Day }
 import ./helpers {
-  ChosenFrames, caption, choose, expect_window_of, is_button_down, open_every_day, open_game,
-  open_on_phone, play_out,
+  ChosenFrames, caption, choose, expect_window_of, is_button_down, open_game, open_on_phone,
+  play_out, save_as_perfect,
 }
 
 with test_tabs
@@ -60,7 +60,7 @@ test "the longest words, with their advice, fit every screen"
     with Frames = ChosenFrames { first_gap: 250, gap: 250 } {
   set_time_limit(5m)
   tab = open_game(rate: 4)
-  open_every_day(tab)
+  save_as_perfect(tab, Day.all)
   choose(tab, Day.all.max_by(day => day.hint.size) else panic("no days"))
   for height in [320, 500, 568] { expect_all_to_fit(tab, height) }
 

@@ -1,7 +1,9 @@
 // What's painted on the canvas.
 import test_tabs { BrowserTab, wait }
 import ../session { Session }
-import ./helpers { caption, color_at, expect_open_hand, open_game, pull, wait_for_panel }
+import ./helpers {
+  caption, color_at, expect_open_hand, open_game, pull, read_cathedral, wait_for_panel,
+}
 
 with test_tabs
 
@@ -111,4 +113,22 @@ test "the snow melts under the dress, on the panel and in the cathedral" {
       (color_at(tab, 553, 615, canvas: canvas), color_at(tab, 753, 615, canvas: canvas))
     expect snow.b > snow.g and grass.g > grass.b
   }
+}
+
+test "a bird takes the silk from a partner who's wound on, and a bare mannequin gets a fig leaf" {
+  set_time_limit(120s)
+  tab = open_game(rate: 20)
+  pull(tab, 1300ms, 2400ms)
+  (sky, scenery) = (color_at(tab, 824, 351), color_at(tab, 556, 467))
+  expect sky.r < 100 and scenery.b > scenery.r
+  wait(1800ms)
+  (bird, partners_leg) = (color_at(tab, 824, 351), color_at(tab, 556, 467))
+  expect min(bird.r, min(bird.g, bird.b)) > 150 and partners_leg.r > partners_leg.b + 60
+
+  tab.press("r")
+  pull(tab, 5s, 2500ms)
+  wait_for_panel(tab)
+  (chest, leaf) = (color_at(tab, 640, 360), color_at(tab, 640, 462))
+  expect chest.r > chest.g > chest.b and leaf.g > max(leaf.r, leaf.b) + 60
+  expect read_cathedral(tab).titles[0] == "The Expulsion from Knitwear"
 }

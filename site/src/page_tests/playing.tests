@@ -1,6 +1,7 @@
 // Playing a window from the first pull to its panel, and on to the next.
 import test_tabs { becomes_true, css, wait }
 import ../frames { Frames }
+import ../shops { Shop }
 import ../venues { all_venues }
 import ./helpers {
   ChosenFrames, caption, color_at, dress_perfectly, expect_window_of, flawless, is_button_down,
@@ -34,6 +35,30 @@ test "letting go too soon winds on the partner, and a hold tries again" {
   pull(tab, 0s, 1s)
   expect tab.is_visible("Hold to pull")
   expect tab.name_of(css(".stage canvas")) == "The window of Thimble & Daughters"
+}
+
+test "half a second on the panel is still a tap, and 0.7 s tries again" {
+  set_time_limit(120s)
+  (hold, next) = each((500ms, Shop.jubilee), (700ms, Shop.thimble))
+  tab = open_game(rate: 20)
+  pull(tab, 2500ms, 2500ms)
+  pull(tab, 5s, hold)
+  expect_window_of(tab, :shop(next))
+  expect tab.is_visible("Hold to pull")
+}
+
+test "too much pull sends one head next door, or two, and the panel counts them" {
+  set_time_limit(120s)
+  tab = open_game(rate: 20)
+  pull(tab, 1900ms, 3300ms)
+  wait_for_panel(tab)
+  tab.click("Castor & Pollux")
+  pull(tab, 900ms, 3600ms)
+  wait_for_panel(tab)
+  cathedral = read_cathedral(tab)
+  expect cathedral.titles == ["The Ascension of the 2 Heads", "The Ascension of the Head"]
+  expect cathedral.captions[0]
+    == "Castor & Pollux. Too much pull: 2 heads went next door. Still, the snow has melted."
 }
 
 test "a late pull gets an amber ring and no call to let go, and still misses the silk" {

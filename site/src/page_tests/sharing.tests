@@ -81,11 +81,10 @@ test "a pull that leaves more than the sleeves keeps a panel of its own" {
   set_time_limit(120s)
   tab = open_game()
   finish_with_holds(tab, [1400ms, 1200ms, 1700ms])
-  tab.click("Cathedral")
-  expect ["first", "last"].map(place => tab.name_of(css("figure:{place}-child canvas")))
-    == ["Our Lady of the Woolly Sleeves", "The Persistence of Winter"]
-  expect tab.texts(css("figcaption p")).map(words => words.contains("Finished")) == [true, false]
-  expect tab.has_text(css("figure:first-child"), "Finished 2 times.")
+  cathedral = read_cathedral(tab)
+  expect cathedral.titles == ["Our Lady of the Woolly Sleeves", "The Persistence of Winter"]
+  expect cathedral.captions.map(words => words.contains("Finished")) == [true, false]
+  expect cathedral.captions[0].ends_with("Finished 2 times.")
 }
 
 test "saved finishes that look alike add up, in either kind of save" {

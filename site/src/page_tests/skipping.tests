@@ -1,5 +1,5 @@
 // Skipping to the panel, once no pull is left.
-import test_tabs { BrowserTab, css, wait }
+import test_tabs { BrowserTab, becomes_true, css, wait }
 import ../display { Pull }
 import ../frames { Frames }
 import ../shops { Shop }
@@ -11,6 +11,18 @@ import ./helpers {
 with test_tabs
 
 fn button_words(tab: BrowserTab) -> List<Text> { tab.texts(css(".pull span, .pull small")) }
+
+// Returns 5.9 s into Oompah & Sons, while a skip is showing its catches.
+fn open_in_mid_skip() -> BrowserTab {
+  tab = open_game(rate: 20)
+  tab.click("Oompah & Sons")
+  pull(tab, 2500ms, 2800ms)
+  wait(400ms)
+  tab.press("space")
+  wait(200ms)
+  expect tab.is_visible("Skipping to the panel")
+  tab
+}
 
 test "every kind of tap skips to the panel once no pull is left, and that's one finish" {
   set_time_limit(120s)
@@ -191,4 +203,38 @@ test "a long press during a skip neither tries again nor opens the cathedral" {
   wait(500ms)
   expect tab.is_visible("Tap for the cathedral") and tab.count(css("dialog")) == 0
   expect read_cathedral(tab).captions == ["The Grand Emporium. {flawless}"]
+}
+
+test "starting again during a skip earns no panel" {
+  set_time_limit(120s)
+  tab = open_in_mid_skip()
+  tab.press("r")
+  wait(3s)
+  expect tab.is_visible("Hold to pull") and read_cathedral(tab).titles == []
+}
+
+test "a skip waits while the cathedral is open, and then earns its one panel" {
+  set_time_limit(120s)
+  tab = open_in_mid_skip()
+  tab.click("Cathedral")
+  wait(3s)
+  expect tab.is_visible("0 panels. 0 of 8 shops and 0 of 16 days perfectly dressed.")
+  tab.press("escape")
+  expect becomes_true(500ms, () => tab.is_visible("The glass is setting"))
+  cathedral = read_cathedral(tab)
+  expect cathedral.titles == ["The Sounding of the Last Tuba"]
+  expect cathedral.captions == ["Oompah & Sons. You wound on the tuba. No silk went on."]
+}
+
+test "a bare click during a skip leaves the button up, and changes nothing" {
+  set_time_limit(120s)
+  tab = open_in_mid_skip()
+  bare_click(tab)
+  for _ in 0..42 {
+    expect not is_button_down(tab)
+    wait(50ms)
+  }
+
+  expect tab.is_visible("Tap for the next shop")
+  expect caption(tab) == "You wound on the tuba. No silk went on. You pressed 0.7 s too late."
 }

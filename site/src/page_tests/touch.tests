@@ -1,7 +1,8 @@
 // Playing with a finger.
 import test_tabs { BrowserTab, becomes_true, css, wait }
+import ../sale { Day }
 import ../venues { Venue }
-import ./helpers { caption, open_every_day, open_on_phone, pull, spoil, wait_for_panel }
+import ./helpers { caption, open_on_phone, pull, save_as_perfect, spoil, wait_for_panel }
 
 with test_tabs
 
@@ -68,7 +69,7 @@ test "wherever a finger lands, the cathedral opens just as it does for a key" {
   tab = open_on_phone()
   tab.set_frame_rate(4)
   tab.resize(width, height)
-  if last is :day(_) { open_every_day(tab) }
+  if last is :day(_) { save_as_perfect(tab, Day.all) }
   spoil(tab, last)
   play = tab.bounding_box(css(".play"))
   tab.press("space")
