@@ -1,29 +1,11 @@
 #!/usr/bin/env node
 // Every picture comes back after the browser resets its graphics. A page test can't cause that, so
-// this drives the built site in Chromium. It sends each frame itself, so a slow machine plays alike.
+// this drives the built site in Chromium.
 import assert from "node:assert/strict";
-import { spawn } from "node:child_process";
-import { once } from "node:events";
-import fs from "node:fs";
-import http from "node:http";
-import os from "node:os";
-import path from "node:path";
-
-const types = { ".html": "text/html", ".css": "text/css", ".js": "text/javascript" };
-
-const server = http.createServer((request, response) => {
-  const file = path.join(process.env.SITE, request.url == "/" ? "index.html" : request.url);
-  if (!fs.existsSync(file)) return response.writeHead(404).end();
-  response.writeHead(200, { "content-type": types[path.extname(file)] ?? "text/plain" });
-  response.end(fs.readFileSync(file));
-});
+import { inBrowser } from "./driver.mjs";
 
 // This runs in the page, ahead of the game.
-function instrument() {
-  let now = 0, waiting = [];
-  window.requestAnimationFrame = (callback) => waiting.push(callback);
-  Object.defineProperty(Event.prototype, "timeStamp", { get: () => now });
-
+function watchCanvases() {
   const pens = new Set(), getContext = HTMLCanvasElement.prototype.getContext;
   HTMLCanvasElement.prototype.getContext = function (...options) {
     const pen = getContext.apply(this, options);
@@ -32,32 +14,9 @@ function instrument() {
     return pen;
   };
 
-  const until = async (condition) => {
-    do await new Promise((resume) => setTimeout(resume, 5));
-    while (!condition());
-  };
-
-  window.game = {
-    // A frame that takes no time leaves the game as it was.
-    async frame(ms = 0) {
-      await until(() => waiting.length > 0);
-      now += ms;
-      for (const callback of waiting.splice(0)) callback(now);
-      await until(() => waiting.length > 0);
-    },
-    async play(ms) {
-      for (; ms > 0; ms -= 250) await game.frame(Math.min(ms, 250));
-    },
-    key(type, key) {
-      document.querySelector(".pull").dispatchEvent(new KeyboardEvent(type, { key, bubbles: true }));
-    },
-    async click(words) {
-      [...document.querySelectorAll("button")].find((button) => button.innerText == words).click();
-      await game.frame();
-    },
-    words: (selector) => document.querySelector(selector).innerText,
-    hasLost: () => until(() => [...pens].some((pen) => pen.isContextLost())),
-    hasRestored: () => until(() => [...pens].every((pen) => !pen.isContextLost())),
+  Object.assign(game, {
+    hasLost: () => game.until(() => [...pens].some((pen) => pen.isContextLost())),
+    hasRestored: () => game.until(() => [...pens].every((pen) => !pen.isContextLost())),
 
     // Does what a reset does to just one canvas, on the page or off it. The newest has an age of 1.
     wipe(age) {
@@ -75,58 +34,7 @@ function instrument() {
       pen.drawImage(canvas, 0, 0, 64, 39);
       return [...pen.getImageData(0, 0, 64, 39).data];
     }),
-  };
-}
-
-async function inBrowser(flags, steps) {
-  const profile = fs.mkdtempSync(path.join(os.tmpdir(), "winter-"));
-
-  // Chromium's own sandbox can't start in a container, and all that it opens is this site.
-  const browser = spawn(
-    process.env.CHROME_PATH ?? "chromium",
-    ["--headless", "--no-sandbox", "--remote-debugging-pipe", `--user-data-dir=${profile}`, ...flags],
-    { stdio: ["ignore", "ignore", "ignore", "pipe", "pipe"], timeout: 240_000 },
-  );
-  const exited = once(browser, "exit"), replies = new Map();
-  let unread = "";
-  browser.stdio[4].on("data", (data) => {
-    const messages = (unread + data).split("\0");
-    unread = messages.pop();
-    for (const message of messages.map((text) => JSON.parse(text))) replies.get(message.id)?.(message);
   });
-
-  async function send(method, params, sessionId) {
-    const id = replies.size + 1, reply = new Promise((resume) => replies.set(id, resume));
-    browser.stdio[3].write(JSON.stringify({ id, method, params, sessionId }) + "\0");
-    const { result, error } = await Promise.race([reply, exited.then(() => ({ error: "it quit" }))]);
-    assert.equal(error ?? result.exceptionDetails, undefined);
-    return result;
-  }
-
-  try {
-    const { targetId } = await send("Target.createTarget", { url: "about:blank" });
-    const { sessionId } = await send("Target.attachToTarget", { targetId, flatten: true });
-    for (const [method, params] of [
-      ["Page.enable"],
-      ["Emulation.setDeviceMetricsOverride", { width: 800, height: 600, deviceScaleFactor: 1, mobile: false }],
-      ["Page.addScriptToEvaluateOnNewDocument", { source: `(${instrument})()` }],
-      ["Page.navigate", { url: `http://127.0.0.1:${server.address().port}/` }],
-    ]) await send(method, params, sessionId);
-
-    // Calls one of the methods of `game` in the page.
-    async function game(method, ...values) {
-      const expression = `game.${method}(...${JSON.stringify(values)})`;
-      const options = { expression, awaitPromise: true, returnByValue: true };
-      return (await send("Runtime.evaluate", options, sessionId)).result.value;
-    }
-
-    await game("frame");
-    await steps(game, send);
-  } finally {
-    await send("Browser.close").catch(() => {});
-    await exited;
-    fs.rmSync(profile, { recursive: true, force: true, maxRetries: 5 });
-  }
 }
 
 // Each picture has to be as it was on the first frame after the harm, and again after any `replay`.
@@ -177,11 +85,9 @@ const gpuFlags = [
   "--disable-gpu-process-crash-limit",
 ];
 
-await once(server.listen(0, "127.0.0.1").unref(), "listening");
-
-await inBrowser(gpuFlags, (game, send) => playThrough(game, async (what, replay) => {
+await inBrowser({ flags: gpuFlags, setUp: watchCanvases }, (game, _, toBrowser) => playThrough(game, async (what, replay) => {
   async function restartGpu() {
-    await Promise.all([game("hasLost"), send("Browser.crashGpuProcess")]);
+    await Promise.all([game("hasLost"), toBrowser("Browser.crashGpuProcess")]);
     await game("frame");
     await game("hasRestored");
   }
@@ -190,7 +96,7 @@ await inBrowser(gpuFlags, (game, send) => playThrough(game, async (what, replay)
 }));
 
 // A browser keeps only some canvases on the GPU, so any one can be lost without the others.
-await inBrowser([], (game) => playThrough(game, async (what, replay) => {
+await inBrowser({ setUp: watchCanvases }, (game) => playThrough(game, async (what, replay) => {
   for (let age = 1; age <= 10; age++) {
     await expectToSurvive(game, `${what}, without canvas ${age}`, () => game("wipe", age), replay);
   }
