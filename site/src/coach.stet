@@ -12,7 +12,7 @@ const good_hold = 150
 
 pub fn caption(session: Session) -> Text {
   display = session.display
-  if session.is_demonstration { return "The master dresser is showing how it's done." }
+  if session.stage == :demonstrating { return "The master dresser is showing how it's done." }
   if display.is_finished() {
     account = session.panel().account()
     return if advice(display) is some(sentence) { "{account} {sentence}" } else { account }
@@ -42,16 +42,20 @@ fn is_perfect_after(take display: Display, pull: Pull) -> Bool {
 
 // What the one button does just now, and a hint to go with it.
 pub fn button_words(session: Session, next: Venue) -> (Text, Str) {
-  if session.is_demonstration { return ("Watch the button", "or tap to take over") }
-  if session.display.has_pull_left() { return ("Hold to pull", "Space, mouse or finger") }
-  if session.can_skip() { return ("No pull is left", "Tap to skip") }
-  if session.is_skipping() { return ("No pull is left", "Skipping to the panel") }
-  if not session.has_panel_set() { return ("The glass is setting", "Hold to try again") }
-  place: Text = match next {
-    _ if session.venue.leads_to_cathedral() => "the cathedral"
+  match session.stage {
+    :dressing => ("Hold to pull", "Space, mouse or finger")
+    :waiting => ("No pull is left", "Tap to skip")
+    :skipping => ("No pull is left", "Skipping to the panel")
+    :setting(_) => ("The glass is setting", "Hold to try again")
+    :on_panel(_) => ("Tap for {place_after(session.venue, next)}", "or hold to try again")
+    :demonstrating => ("Watch the button", "or tap to take over")
+  }
+}
+
+fn place_after(venue: Venue, next: Venue) -> Text {
+  match next {
+    _ if venue.leads_to_cathedral() => "the cathedral"
     :shop(_) => "the next shop"
     :day(day) => "Day {day.number()}"
   }
-
-  ("Tap for {place}", "or hold to try again")
 }

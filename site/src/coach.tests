@@ -75,7 +75,7 @@ test "the button says to pull for just as long as there's a pull to come" {
   // The shortest of these holds only just winds anything, and the longest snaps the thread.
   (venue, hold) = (all_venues[each(0..all_venues.size)], each(13, 20, 170, 400))
   var session = Session(venue), labels = List<Text>(), frames_with_work = 0
-  while not session.has_panel_set() {
+  while session.stage is not :on_panel(_) {
     if session.display.dresser == :ready { session.press() }
     if session.display.dresser == :pulling(hold) { _ = session.release() }
     labels.push(button_words(session, :day(:first)).0)

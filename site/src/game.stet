@@ -46,7 +46,7 @@ pub fn let_go(holder: Holder, at_ms: F64) {
 pub fn bare_click(at_ms: F64) {
   if @holders.has(:bare_click) {
     let_go(:bare_click, at_ms)
-  } else if @session.display.dresser == :ready and not @session.is_demonstration {
+  } else if @session.display.dresser == :ready and @session.stage == :dressing {
     // A key that's still down from an earlier window would keep the press from counting.
     if not @session.button.is_held { @holders = Set<Holder>() }
     hold(:bare_click, at_ms)
@@ -105,14 +105,11 @@ pub fn advance_to(now_ms: F64) {
   if @overlay is not none { return }
   before = copy @session
   @session.advance(elapsed_ms)
-  if @session.display.dresser is :fallen(_) or @session.is_skipping() or @session.is_frozen() {
+  if @session.display.dresser is :fallen(_)
+      or @session.stage is :skipping | :setting(_) | :on_panel(_) {
     let_go(:bare_click, now_ms)
   }
 
   for noise in noises.between(before, @session) { speaker.play(noise) }
-  if @session.display.is_finished()
-      and not before.display.is_finished()
-      and not @session.is_demonstration {
-    saves.keep(@session.panel())
-  }
+  if @session.has_earned_panel() and not before.has_earned_panel() { saves.keep(@session.panel()) }
 }

@@ -20,15 +20,18 @@ pub type Noise =
 const ratchet_degrees = 90
 
 pub fn between(before: Session, after: Session) -> List<Noise> {
-  if after.is_frozen() and not before.is_frozen() {
-    return [if after.panel().is_perfect() { :hallelujah } else { :lament }]
+  match after.stage {
+    :dressing | :waiting | :demonstrating => in_window(before.display, after.display)
+    :skipping => []
+    :setting(_) | :on_panel(_) if before.is_frozen() => []
+    :setting(_) | :on_panel(_) => [if after.panel().is_perfect() { :hallelujah } else { :lament }]
   }
-
-  if after.is_skipping() or after.display.tick <= before.display.tick { return [] }
-  in_window(before.display, after.display)
 }
 
 fn in_window(before: Display, after: Display) -> List<Noise> {
+  // The picture is holding still for a catch, or the window has started again.
+  if after.tick <= before.tick { return [] }
+
   var heard = after.fresh_catches().map(caught => Noise.caught(caught.prop.kind))
   if after.has_dresser_fallen and not before.has_dresser_fallen { heard.push(:thud) }
   for index, mannequin in after.mannequins {

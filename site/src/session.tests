@@ -78,7 +78,7 @@ test "a hold on the panel starts again, and doesn't go on to pull" {
 test "Show me dresses every window perfectly on any screen, and then hands it back" {
   (venue, frame_ms) = (all_venues[each(0..all_venues.size)], each(7.0, 33.0, 250.0))
   var session = Session.demonstration(venue), last = Session(venue)
-  while session.is_demonstration {
+  while session.stage == :demonstrating {
     expect session.display.tick < 2000
     last = session
     session.advance(frame_ms)
@@ -268,12 +268,13 @@ test "a tap skips just when no pull is left and the button says so, even in a ca
   set_time_limit(120s)
   venue = all_venues[each(0..all_venues.size)]
   var session = Session(venue), skips = List<Bool>(), frames_with_work = 0
-  while session.frozen_for() is none and session.ticks_since_finish < 5 {
+  while session.frozen_for() is none and session.lingered < 5 {
     var tapped = copy session
     tap(edit tapped)
     tapped.advance(tick_ms)
-    skips.push(tapped.has_skipped)
-    expect tapped.has_skipped == (coach.button_words(session, venue).1 == "Tap to skip")
+    has_skipped = tapped.stage is :skipping | :setting(0)
+    skips.push(has_skipped)
+    expect has_skipped == (coach.button_words(session, venue).1 == "Tap to skip")
     if session.display.dresser is :pulling(_) { frames_with_work = skips.size }
     if session.display.dresser == :ready { session.press() }
     if session.display.dresser == :pulling(170) { _ = session.release() }
@@ -287,16 +288,16 @@ test "the glass takes its usual time to set after a skip" {
   var session = after_last_pull(:shop(:emporium), 0, 170)
   skip(edit session)
   for _ in 0..44 { session.advance(tick_ms) }
-  expect session.is_frozen() and not session.has_panel_set()
+  expect session.stage is :setting(_)
   session.advance(tick_ms)
-  expect session.has_panel_set()
+  expect session.stage is :on_panel(_)
 }
 
 test "the press that skips neither tries again nor goes on, however long it's held" {
   var session = after_last_pull(:shop(:rung), 0, 100)
   session.press()
   run(edit session, each(1, 30))
-  expect session.has_panel_set() and not session.release()
+  expect session.stage is :on_panel(_) and not session.release()
   session.press()
   expect session.release()
 }
@@ -310,7 +311,7 @@ test "a button that's still down from a snapped thread doesn't skip" {
   expect session.display.has_dresser_fallen and not session.display.is_finished()
   _ = session.release()
   run(edit session, 1)
-  expect not session.has_skipped and not session.is_frozen()
+  expect session.stage == :waiting
 }
 
 test "a press counts from its own moment, even in the same frame as the last pull's end" {
@@ -329,7 +330,7 @@ test "a press counts from its own moment, even in the same frame as the last pul
 test "a press from before the last pull's end isn't saved up to skip with" {
   // The button bounces between two ticks, and is then let go in the same frame.
   session = played_in_frames(:shop(:thimble), [0, 302, 304, 400], [250, 250, 250])
-  expect not session.display.has_pull_left() and not session.has_skipped
+  expect not session.display.has_pull_left() and session.stage == :waiting
 }
 
 // A catch that's in the picture: which mannequin made it, of what, and for how many frames.
@@ -392,7 +393,7 @@ test "a skip shows all seven catches down a row, on a fast screen and on a slow 
 test "a press during a skip does nothing, however long it's held" {
   var (session, seen) = watched(:shop(:emporium), [800, 3600, 3650, 3650, 3800], 60, 8000)
   expect_seven_catches(seen, 4)
-  expect session.has_panel_set() and not session.release()
+  expect session.stage is :on_panel(_) and not session.release()
 }
 
 // Plays on until the glass begins to set, with a tap before each of the frames in `taps`.

@@ -188,7 +188,7 @@ pub fn play_out(tab: BrowserTab, venue: Venue, pulls: [Pull]) {
   expect_window_of(tab, venue)
   var twin = Session(venue)
   var flips = pulls.flat_map(due => [due.press, due.release])
-  while not twin.has_panel_set() {
+  while twin.stage is not :on_panel(_) {
     var waited_ms = 0
     if flips.first() is some(tick) and tick < twin.display.tick + 15 {
       waited_ms = (flips.remove(0) - twin.display.tick) * 1000 / 60
