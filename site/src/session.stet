@@ -150,14 +150,15 @@ pub fn Session.advance(edit self, elapsed_ms: F64) {
     at_ms = -@spare_ms * stretch
 
     // A press is judged at its own tick, since the last pull may have ended earlier in this frame.
-    if @button.take_press(at_ms) and @stage == :waiting { @stage = :skipping }
+    reading = @button.read(at_ms)
+    if reading.is_fresh_press and @stage == :waiting { @stage = :skipping }
     if @pause > 0 {
       @pause -= 1
       continue
     }
 
     match @stage {
-      :dressing | :waiting => @step_window(@button.was_held_at(at_ms))
+      :dressing | :waiting => @step_window(reading.is_held)
       :skipping => @skip_ahead()
       :setting(ticks) | :on_panel(ticks) => @step_panel(ticks + 1)
       :demonstrating => @step_as_master(at_ms)
