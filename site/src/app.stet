@@ -6,6 +6,7 @@ import ./coach
 import ./day_list { DayList }
 import ./frames { EveryFrame, Frames, next_frame }
 import ./game
+import ./input
 import ./sale { Day }
 import ./saves
 import ./screen { Screen }
@@ -34,36 +35,8 @@ fn animate(canvas: HTMLCanvasElement) {
 
 // Space is the button wherever the focus is, and Enter is left to work the other controls.
 fn page_key_down(event: KeyEvent) {
-  hold_on_key(event, " ")
+  input.key_down(event, " ")
   if @listener.press(event, commands) == Shortcut.start_again { game.start_again() }
-}
-
-fn hold_on_key(event: KeyEvent, key: Str) {
-  if event.key != key { return }
-  event.prevent_default()
-  Window.focus("pull")
-  if not event.repeat { game.hold(:key(key), event.time_stamp) }
-}
-
-fn key_up(event: KeyEvent) {
-  if event.key == " " and game.overlay is none { event.prevent_default() }
-  game.let_go(:key(event.key), event.time_stamp)
-}
-
-// Once a finger has lifted, the browser clicks on whatever is then under it. That mustn't be
-// something that has only just opened.
-fn touch_end(event: BasicEvent) {
-  if game.overlay is not none { event.prevent_default() }
-}
-
-// A pointer's own click has already counted, as it went down and up. A key's is prevented.
-fn click(event: PointerEvent) {
-  is_from_pointer = event.click_count > 0 and browser.event_of(event.handle)?.is_trusted == true
-  if is_from_pointer or game.overlay is not none { return }
-
-  // A script's click may or may not bubble, so both the button and the window listen for it.
-  event.stop_propagation()
-  game.bare_click(event.time_stamp)
 }
 
 fn choose_day(day: Day) {
@@ -73,17 +46,17 @@ fn choose_day(day: Day) {
 }
 
 view Page() {
-  <main class="dark" on.keydown={page_key_down(event)} on.keyup={key_up(event)}>
+  <main class="dark" on.keydown={page_key_down(event)} on.keyup={input.key_up(event)}>
     <TopBar/>
     // Having on.pointermove makes the pointer report its release even from outside.
     <div
       class="play"
-      on.pointerdown={if event.button == 0 { game.hold(:pointer(event.id), event.time_stamp) }}
+      on.pointerdown={input.pointer_down(event)}
       on.pointermove={}
-      on.pointerup={game.let_go(:pointer(event.id), event.time_stamp)}
-      on.pointercancel={game.let_go(:pointer(event.id), event.time_stamp)}
-      on.touchend={touch_end(event)}
-      on.click={click(event)}
+      on.pointerup={input.pointer_up(event)}
+      on.pointercancel={input.pointer_up(event)}
+      on.touchend={input.touch_end(event)}
+      on.click={input.click(event)}
       on.contextmenu.prevent={}
     >
       <div class="stage">
@@ -99,9 +72,9 @@ view Page() {
         <button
           id="pull"
           class="pull"
-          class.held={game.is_held}
-          on.keydown={hold_on_key(event, "Enter")}
-          on.click={click(event)}
+          class.held={input.is_held}
+          on.keydown={input.key_down(event, "Enter")}
+          on.click={input.click(event)}
         >
           (label, hint) = coach.button_words(game.session, game.next_venue)
           <span>{label}</span>

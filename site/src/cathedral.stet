@@ -3,6 +3,7 @@ import browser
 import icons { Icon }
 import widgets/dialog
 import ./collection { Collection }
+import ./input { ignore_held_key }
 import ./painter
 import ./panel { Panel }
 import ./sale { Day }
@@ -51,11 +52,6 @@ pub view Cathedral(collection: Collection, on.close) {
       <button on.click={show_older()}>"Show older panels"</button>
     }
   </dialog.Dialog>
-}
-
-// A button gets the focus as its dialog opens, when a key may still be down.
-pub fn ignore_held_key(event: KeyEvent) {
-  if event.repeat and event.key is " " | "Enter" { event.prevent_default() }
 }
 
 fn tidings(collection: Collection) -> Text {

@@ -1,8 +1,8 @@
 // The list from which a day of the Sale is chosen.
 import icons { Icon }
 import widgets/dialog
-import ./cathedral { ignore_held_key }
 import ./collection { Collection }
+import ./input { ignore_held_key }
 import ./sale { Day }
 import ./top_bar { Candles }
 import ./venues { Venue }
