@@ -142,6 +142,12 @@ pub fn read_cathedral(tab: BrowserTab) -> Wording {
   wording
 }
 
+// A picture is encoded in real time, while the page's clock races ahead. So on a busy machine, the
+// page can see many seconds go by first.
+pub fn wait_for_download(tab: BrowserTab) {
+  expect becomes_true(2m, () => tab.downloads().size > 0)
+}
+
 // The candles of each day that can be chosen.
 pub fn open_days(tab: BrowserTab) -> List<Int> {
   tab.click("Spring Sale")

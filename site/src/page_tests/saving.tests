@@ -1,8 +1,10 @@
 // What the browser keeps, whatever befalls it.
-import test_tabs { BrowserTab, becomes_true, css, wait }
+import test_tabs { BrowserTab, css, wait }
 import uuid
 import ../shops { Shop }
-import ./helpers { botch, old_save_of, open_game, pull, read_cathedral, saved_triumph }
+import ./helpers {
+  botch, old_save_of, open_game, pull, read_cathedral, saved_triumph, wait_for_download,
+}
 
 with test_tabs
 
@@ -29,8 +31,8 @@ test "a finished window is in the cathedral after a reload, and can be saved as 
     "Thimble & Daughters. Too little pull: there's wool left. Still, the snow has melted.",
   ]
   tab.click("Save Our Lady of the Woolly Sleeves")
-  expect becomes_true(5s, () => tab.downloads().size == 1)
-  expect tab.downloads()[0].body[1..4] == "PNG".bytes
+  wait_for_download(tab)
+  expect tab.downloads().size == 1 and tab.downloads()[0].body[1..4] == "PNG".bytes
 }
 
 test "muting lasts through a reload" {

@@ -2,7 +2,9 @@
 import test_tabs { BrowserTab, becomes_true, css, wait }
 import ../sale { Day }
 import ../venues { Venue }
-import ./helpers { caption, open_on_phone, pull, save_as_perfect, spoil, wait_for_panel }
+import ./helpers {
+  caption, open_on_phone, pull, save_as_perfect, spoil, wait_for_download, wait_for_panel,
+}
 
 with test_tabs
 
@@ -54,7 +56,7 @@ test "the tap that opens the cathedral neither shuts it nor saves a picture, and
   tap_for_cathedral(tab, 321, 576)
   expect not becomes_true(2s, () => tab.downloads().size > 0)
   tap_at(tab, 321, 576)
-  expect becomes_true(5s, () => tab.downloads().size > 0)
+  wait_for_download(tab)
   wait(1s)
   expect tab.downloads().map(file => file.name) == ["The Triumph of Spring.png"]
 }
