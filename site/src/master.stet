@@ -93,7 +93,7 @@ fn is_won_by_button(venue: Venue) -> Bool {
   false
 }
 
-// The compiler watches "Show me" in every shop, and then works the button there itself.
+// The compiler watches "Show me" in every window, and then works the button there itself.
 const botched_demonstrations = all_venues.count(venue => not is_shown_perfectly(venue))
 const unwon_windows = all_venues.count(venue => not is_won_by_button(venue))
 

@@ -1,9 +1,10 @@
 // The sixteen windows of the Spring Sale, in the order that they're played.
 import json { Json }
 import ./display { Display }
+import ./layout { carried, crossing, row }
 import ./mannequin { Chance, Stand }
 import ./props { Prop }
-import ./shops { Shop, carried, crossing, row }
+import ./shops { Shop }
 
 pub table Day | sign: Str                      | hint: Str {
   first       | "Prices Are Up in the Air"     | "The cat has got into the balloons. Let go after it drifts by, before the bunting drops."
@@ -35,8 +36,6 @@ pub fn Day.next(self) -> Day? { Day.all.get(Int(self) + 1) }
 
 pub fn Day.open(self) -> Display { Display(@stands(), @props()) }
 
-// Each row takes one pull. As in the shops, two_greens.tests lists any tick that a chance has
-// wrong.
 fn Day.stands(self) -> List<Stand> {
   match self {
     :first => row([640], Chance { from: 286, until: 337 }, wool: 1080, limit: 1380)

@@ -25,7 +25,7 @@ test "the eight shops host the days in order, twice over" {
 
 test "no two windows have the same sign, or the same hint" {
   expect Set.of(Day.all.map(day => day.sign) + Shop.all.map(shop => shop.sign)).size == 24
-  expect Set.of(Day.all.map(day => day.hint) + Shop.all.map(shop => shop.advice)).size == 24
+  expect Set.of(Day.all.map(day => day.hint) + Shop.all.map(shop => shop.hint)).size == 24
 }
 
 test "no two windows have both the same grouping and the same kinds of prop" {

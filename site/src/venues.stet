@@ -35,7 +35,7 @@ pub fn Venue.sign(self) -> Text {
 
 pub fn Venue.hint(self) -> Text {
   match self {
-    :shop(shop) => shop.advice
+    :shop(shop) => shop.hint
     :day(day) => day.hint
   }
 }

@@ -82,7 +82,7 @@ test "bare clicks dress a window and go on to the next, where a mouse's click is
 
   // Any pull at all would have finished the window by now.
   wait(2s)
-  expect caption(tab) == Shop.jubilee.advice
+  expect caption(tab) == Shop.jubilee.hint
 }
 
 test "a bare click on the window is one on the button" {
