@@ -5,11 +5,15 @@ import ./shops { Shop }
 import ./venues { Venue }
 
 // Windows that look and read alike share a panel. The one that was finished last is at the end.
-pub type Collection { pub readonly panels: List<Panel> = [], finishes: List<Panel> = [] }
-  claim @panels.last() == @finishes.last()
+pub type Collection {
+  pub readonly panels: List<Panel> = [],
+  // Every finish, with repeats, as `Panel.as_shown` gives it and not as it was saved.
+  shown_finishes: List<Panel> = [],
+}
+  claim @panels.last() == @shown_finishes.last()
   // Every finish has a panel, and no panel hangs twice.
   claim every panel: Panel {
-    @panels.count(other => other == panel) == if @finishes.has(panel) { 1 } else { 0 }
+    @panels.count(other => other == panel) == if @shown_finishes.has(panel) { 1 } else { 0 }
   }
 
 // The oldest finish comes first.
@@ -31,7 +35,7 @@ pub fn Collection.of(finishes: [Panel]) -> Collection {
 
   var whole = Collection {}
   for at, finish in finishes {
-    invariant whole.finishes == shown[..at]
+    invariant whole.shown_finishes == shown[..at]
 
     whole.add(finish.as_shown())
   }
@@ -40,20 +44,15 @@ pub fn Collection.of(finishes: [Panel]) -> Collection {
 }
 
 fn Collection.add(edit self, panel: Panel) {
-  // The window that was finished last always has the newest panel.
-  claim @panels.last() == panel
-  claim @panels.has(panel)
-  claim every earlier in old @panels { @panels.has(earlier) }
-
   // No finish, however bad, shuts a day.
   claim every day: Day { @is_open(day) or not (old self).is_open(day) }
 
-  // The others keep their order.
+  // The window that was finished last has the newest panel, and the others keep their order.
   claim @panels == (old @panels).filter(other => other != panel) + [panel]
 
   @panels.retain(other => other != panel)
   @panels.push(panel)
-  @finishes.push(panel)
+  @shown_finishes.push(panel)
   prove every day: Day {
     @has_perfect(:day(day)) or not (old self).has_perfect(:day(day))
   }
@@ -61,7 +60,9 @@ fn Collection.add(edit self, panel: Panel) {
   prove @perfect_days() >= (old self).perfect_days()
 }
 
-fn Collection.times_finished(self, panel: Panel) -> Int { @finishes.count(other => other == panel) }
+fn Collection.times_finished(self, panel: Panel) -> Int {
+  @shown_finishes.count(other => other == panel)
+}
 
 pub fn Collection.caption(self, panel: Panel) -> Text {
   times = @times_finished(panel)
@@ -77,7 +78,7 @@ pub fn Collection.most_candles(self, venue: Venue) -> Int {
 }
 
 fn Collection.has_perfect(self, venue: Venue) -> Bool {
-  claim result == any panel in @finishes { panel.venue() == venue and panel.is_perfect() }
+  claim result == any panel in @shown_finishes { panel.venue() == venue and panel.is_perfect() }
 
   @panels.any(panel => panel.venue() == venue and panel.is_perfect())
 }

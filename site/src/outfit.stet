@@ -25,16 +25,12 @@ pub fn Outfit.worn_by(mannequin: Mannequin) -> Outfit {
     result.has_head
   }
 
-  // It never wears anything that it didn't catch.
+  // It never wears silk that it didn't catch.
   claim if result.patches > 0 { mannequin.catches.any(caught => caught.prop.kind.is_silk()) }
-  claim every kind in result.accidents { mannequin.catches.any(caught => caught.prop.kind == kind) }
 
-  // It wears every accident that it caught, in the order that it caught them.
+  // It wears just the accidents that it caught, in the order that it caught them.
   spec caught_kinds = mannequin.catches.map(caught => caught.prop.kind)
   claim result.accidents == caught_kinds.filter(kind => kind.is_accident())
-  claim every caught in mannequin.catches {
-    caught.prop.kind is :silk | :remnant | :thread or result.accidents.has(caught.prop.kind)
-  }
 
   // The dress is whole just when the silk has been wound on for a turn less than the wool took.
   claim if mannequin.catches.first_where(caught => caught.prop.kind.is_silk()) is some(silk) {

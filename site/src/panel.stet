@@ -51,6 +51,7 @@ pub fn Panel.as_shown(self) -> Panel {
   claim result.venue() == @venue() and result.is_perfect() == @is_perfect()
   claim every virtue: Virtue { result.has(virtue) == @has(virtue) }
 
+  // A day's panel is shown with that day's host, even if its save names another shop.
   Panel { ..self, shop: @venue().host(), outfits: @outfits.map(outfit => outfit.as_shown()) }
 }
 
@@ -114,7 +115,7 @@ pub fn Panel.title(self) -> Text {
   if accidents.size + min(@lost_heads(), 1) >= 3 { return "The Last Judgment" }
   if @lost_heads() > 1 { return "The Ascension of the {@lost_heads()} Heads" }
   if @lost_heads() == 1 { return "The Ascension of the Head" }
-  if accidents.max_by(kind => Int(kind)) is some(kind) { return passion(kind) }
+  if accidents.max_by(kind => kind.gravity()) is some(kind) { return passion(kind) }
   wool_rows = @outfits.map(outfit => outfit.wool_rows).max() else 0
   if wool_rows > sleeve_rows { return "The Persistence of Winter" }
   if wool_rows > 0 { return "Our Lady of the Woolly Sleeves" }
@@ -156,16 +157,18 @@ table sale_triumph(day: Day) -> Str {
 }
 
 table passion(accident: Kind) -> Str {
-  :partner  => "The Martyrdom of the Partner"
-  :bunting  => "The Descent of the Bunting"
-  :ladder   => "The Bearing of the Ladder"
-  :trousers => "The Disrobing of the Manager"
-  :cake     => "The Last Dessert"
-  :goose    => "The Visitation of the Goose"
-  :tuba     => "The Sounding of the Last Tuba"
-  :cat      => "The Assumption of the Cat"
-  :beehive  => "The Plague of Bees"
-  else      => "The Fall of the Good Chandelier"
+  :partner                     => "The Martyrdom of the Partner"
+  :bunting                     => "The Descent of the Bunting"
+  :ladder                      => "The Bearing of the Ladder"
+  :trousers                    => "The Disrobing of the Manager"
+  :cake                        => "The Last Dessert"
+  :goose                       => "The Visitation of the Goose"
+  :tuba                        => "The Sounding of the Last Tuba"
+  :chandelier                  => "The Fall of the Good Chandelier"
+  :cat                         => "The Assumption of the Cat"
+  :beehive                     => "The Plague of Bees"
+  // No window makes an accident of these, but a damaged save that lists one still needs a title.
+  :silk or :remnant or :thread => "The Fall of the Good Chandelier"
 }
 
 // What happened, in plain words.

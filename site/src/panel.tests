@@ -32,6 +32,17 @@ test "the manager outranks the partner" {
   expect (candles, title) == (2, "The Disrobing of the Manager")
 }
 
+test "of two accidents, the graver names the panel, whichever came first" {
+  ranked: List<Kind> = [
+    :partner, :bunting, :ladder, :trousers, :cake, :goose, :tuba, :chandelier, :cat, :beehive,
+  ]
+  graver = each(1..ranked.size)
+  pair = [ranked[each(0..graver)], ranked[graver]]
+  for accidents in [pair[..], pair.reversed()] {
+    expect verdict([Outfit { ..perfect, accidents }]).1 == passion(ranked[graver])
+  }
+}
+
 test "everything goes wrong at once" {
   ruin = Outfit { wool_rows: 0, patches: 0, has_head: false }
   expect verdict([Outfit { ..ruin, accidents: [:goose] }, Outfit { ..ruin, accidents: [:partner] }])

@@ -3,6 +3,7 @@ import json { Json }
 import ./stage { Area, Point, hand_level, times_cosine, times_sine }
 
 // The sizes are those of the part that can be caught. Each prop's picture covers that part.
+// The accidents are listed from the slightest to the gravest.
 pub table Kind | label: Str               | half_width: u8 | half_height: u8 {
   silk         | "the silk"               | 110            | 8
   remnant      | "the silk"               | 65             | 8
@@ -30,6 +31,9 @@ claim every kind: Kind {
   kind.is_silk() == (kind == :silk or kind == :remnant)
     and kind.is_accident() == (kind is not :silk | :remnant | :thread)
 }
+
+// A panel is named for the accident that has the most of this.
+pub fn Kind.gravity(self) -> Int { Int(self) }
 
 pub fn Kind.has_porter(self) -> Bool { self is :ladder | :cake | :tuba }
 
