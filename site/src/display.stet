@@ -87,7 +87,7 @@ pub fn Display.fresh_catches(self) -> List<Catch> {
     every caught in mannequin.catches { caught.tick != @tick }
   }
 
-  @mannequins.flat_map(mannequin => mannequin.catches.filter(caught => caught.tick == @tick))
+  @mannequins.flat_map(mannequin => mannequin.catches_at(@tick))
 }
 
 // Silk pays out from a bolt, so it goes on passing, and each mannequin can have a length of it.

@@ -68,6 +68,15 @@ pub fn Mannequin.catch_of(self, prop: Prop) -> Catch? {
   @catches.first_where(caught => caught.prop == prop)
 }
 
+pub fn Mannequin.catches_at(self, tick: Int) -> List<Catch> {
+  @catches.filter(caught => caught.tick == tick)
+}
+
+// The dress is wound from this one.
+pub fn Mannequin.first_silk(self) -> Catch? {
+  @catches.first_where(caught => caught.prop.kind.is_silk())
+}
+
 pub fn Mannequin.has_head(self) -> Bool {
   not @spring.is_released() or @spring.wound <= @stand.limit
 }

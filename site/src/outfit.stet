@@ -55,7 +55,7 @@ pub fn Outfit.worn_by(mannequin: Mannequin) -> Outfit {
 
 // A dress takes a turn less than the sweater did, since the hand may need a turn to find the silk.
 fn patches_on(mannequin: Mannequin) -> Int {
-  silk = mannequin.catches.first_where(caught => caught.prop.kind.is_silk()) else return 0
+  silk = mannequin.first_silk() else return 0
   wound_on = silk.angle - mannequin.spring.angle()
   if wound_on <= 0 { return 0 }
   (wound_on * dress_patches / (mannequin.stand.wool - full_turn)).clamp(1, dress_patches)

@@ -8,6 +8,10 @@ import ./stage
 const lead_width = 2.6
 const typeface = `"Palatino Linotype", Palatino, "Book Antiqua", Georgia, "Liberation Serif", serif`
 
+// Every pen keeps this cap, and a canvas that the browser has reset goes back to another. That's
+// how `is_wiped` tells, so don't use the browser's default here, or change a pen's cap as you draw.
+const line_cap = CanvasLineCap.round
+
 pub type Pen = CanvasRenderingContext2D
 
 // Wipes a canvas and makes it `pixels` wide. The pen draws in the stage's units.
@@ -18,7 +22,7 @@ pub fn pen_for(canvas: HTMLCanvasElement, pixels: Int) -> Pen? {
   scale = F64(pixels) / F64(stage.width)
   pen.scale(scale, scale)
   pen.line_join = :bevel
-  pen.line_cap = :round
+  pen.line_cap = line_cap
   pen.text_align = :center
   pen.text_baseline = :middle
   pen
@@ -28,7 +32,7 @@ pub fn pen_for(canvas: HTMLCanvasElement, pixels: Int) -> Pen? {
 // all that `pen_for` set.
 pub fn is_wiped(pen: Pen) -> Bool {
   // A browser that can't say whether a canvas is lost never loses one.
-  pen.line_cap != :round and not (pen.is_context_lost() catch _ { false })
+  pen.line_cap != line_cap and not (pen.is_context_lost() catch _ { false })
 }
 
 // A pen for a canvas that isn't on the page.

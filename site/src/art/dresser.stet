@@ -81,11 +81,7 @@ pub fn yarn(display: Display, index: Int) -> Glass {
     )
   } else if mannequin.spring.phase == :winding {
     neighbor = display.mannequins[index - 1]
-    glass.cord(
-      taut(hem, on_stage(neighbor, dummy.hand_place(neighbor.spring.angle())), display.tick),
-      3,
-      tints.wool,
-    )
+    glass.cord(taut(hem, dummy.hand_spot(neighbor), display.tick), 3, tints.wool)
   } else {
     end = traffic.place_of(mannequin.stand.loose_thread(), display.tick)
     glass.cord(slack(hem, end), 3, tints.wool)
@@ -115,7 +111,7 @@ fn heap(mannequin: Mannequin) -> Glass {
     .at(on_stage(mannequin, (-80, 14 - 24 * fullness)))
 }
 
-pub fn ball() -> Glass {
+fn ball() -> Glass {
   var glass = Glass()
   glass.pane(disc((0, 0), 24), tints.wool)
   for radius in [20.0, 29.0, 38.0] {

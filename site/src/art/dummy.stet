@@ -48,6 +48,11 @@ pub fn hand_place(angle: Int) -> Spot {
   (F64(point.x), F64(point.y - stage.floor))
 }
 
+// Where a mannequin's hand is in the window.
+pub fn hand_spot(mannequin: Mannequin) -> Spot {
+  on_stage(mannequin, hand_place(mannequin.spring.angle()))
+}
+
 pub fn hand(angle: Int, is_open: Bool) -> Glass {
   var glass = Glass()
   glass.pane(disc((0, 0), F64(hand_radius)), if is_open { tints.daffodil } else { tints.plaster })

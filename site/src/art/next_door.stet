@@ -27,7 +27,7 @@ pub fn next_door(display: Display) -> Glass {
 fn open_hands(display: Display) -> List<Spot> {
   display.mannequins
     .filter(mannequin => mannequin.spring.phase == :spinning_back)
-    .map(mannequin => on_stage(mannequin, dummy.hand_place(mannequin.spring.angle())))
+    .map(dummy.hand_spot)
 }
 
 // Each head lands on top of the one before.

@@ -3,7 +3,7 @@ import ../display { Display }
 import ../mannequin { Mannequin, arm_length, hand_dip, hand_radius }
 import ../outfit { Outfit, dress_patches }
 import ./dresser
-import ./dummy { Posture, on_stage }
+import ./dummy { Posture, hand_spot, on_stage }
 import ./gauge
 import ./glass { Glass }
 import ./goods
@@ -73,7 +73,7 @@ fn posture(mannequin: Mannequin, colorway: Int) -> Posture {
 // The length of silk that runs from the bolt to the dress while it's being wound on.
 fn ribbon(mannequin: Mannequin, colorway: Int, tick: Int) -> Glass {
   var glass = Glass()
-  silk = mannequin.catches.first_where(caught => caught.prop.kind.is_silk()) else return glass
+  silk = mannequin.first_silk() else return glass
   from = traffic.place_of(silk.prop, tick)
   patch = min(Outfit.worn_by(mannequin).patches, dress_patches - 1)
   to = on_stage(mannequin, dummy.patch_place(patch))
@@ -120,18 +120,14 @@ pub const flash_core = 26.0
 // Where each hand is that's catching something at this very tick.
 pub fn flashes(display: Display) -> List<Spot> {
   display.mannequins
-    .filter(mannequin => mannequin.catches.any(caught => caught.tick == display.tick))
+    .filter(mannequin => not mannequin.catches_at(display.tick).is_empty())
     .map(hand_spot)
-}
-
-fn hand_spot(mannequin: Mannequin) -> Spot {
-  on_stage(mannequin, dummy.hand_place(mannequin.spring.angle()))
 }
 
 // Each thing that's being caught at this very tick, with a flash behind it.
 fn touches(mannequin: Mannequin, tick: Int) -> Glass {
   var glass = Glass()
-  fresh = mannequin.catches.filter(caught => caught.tick == tick)
+  fresh = mannequin.catches_at(tick)
   if fresh.is_empty() { return glass }
   hand = hand_spot(mannequin)
   is_accident = fresh.any(caught => caught.prop.kind.is_accident())

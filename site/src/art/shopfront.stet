@@ -29,7 +29,7 @@ table sky_hue(shop: Shop) -> F64 {
 }
 
 pub fn backdrop(shop: Shop) -> Glass {
-  var glass = radiance(sun, hsl(sky_hue(shop), 76, 31), rings: 9)
+  var glass = radiance(sun, hsl(sky_hue(shop), 76, 31))
   for side in [-1.0, 1.0] {
     for bough in boughs(side) {
       glass.pane(limb(bough.0, bough.1, bough.2, bough.2 * 0.7), hsl(20, 34, 22))
@@ -42,10 +42,10 @@ pub fn backdrop(shop: Shop) -> Glass {
 }
 
 // Rays of glass that fan out from a center, and darken as they go.
-pub fn radiance(center: Spot, tint: Tint, rings: Int = 7) -> Glass {
+pub fn radiance(center: Spot, tint: Tint) -> Glass {
   var glass = Glass()
   for ray in 0..40 {
-    for ring in 0..rings {
+    for ring in 0..9 {
       seed = ray * 31 + ring
       inner = if ring == 0 { 0.0 } else { 90 * F64(ring) + 60 * scatter(seed) }
       outer = 90 * F64(ring + 1) + 60 * scatter(seed + 1)
@@ -137,7 +137,7 @@ pub fn wall_round(arch: [Spot]) -> List<Spot> {
   arch + [(street_width, bottom), (street_width, 0), (0, 0), (0, bottom)]
 }
 
-pub fn masonry(from: F64, to: F64) -> Glass {
+fn masonry(from: F64, to: F64) -> Glass {
   var glass = Glass()
   for course in 0..18 {
     top = F64(course) * 44

@@ -64,7 +64,7 @@ table heaven_tint(candles: Int) -> Tint {
 
 fn heavens(panel: Panel) -> Glass {
   sun: Spot = (middle, 122)
-  var glass = shopfront.radiance(sun, heaven_tint(panel.candles()), rings: 9)
+  var glass = shopfront.radiance(sun, heaven_tint(panel.candles()))
   glass.add(seasons.sun(F64(panel.percent_thawed()) / 100, 0).scaled(0.8).at(sun))
   glass
 }
