@@ -49,7 +49,7 @@ after_holding(78, 222) => "You wound on your partner. Still, the snow has melted
 Let go when the arch and the ring are both green. That's all you need for every window.
 
 - **The arch** shows how far you've pulled. White leaves wool on, green is right, and red sends the head next door. If you hold on for longer still, the thread snaps.
-- **The ring** shows what the hand can reach. It's red when anything but silk is inside, and green when it's safe to let go. It's amber and dashed when only silk is inside but it isn't safe, as when the silk is leaving or something else is coming.
+- **The ring** shows what the hand can reach. It's red when anything but silk is inside, and green when this is a good moment to let go. It's amber and dashed when only silk is inside but the moment is wrong, as when the silk is leaving or something else is coming.
 - **A row of mannequins** takes just one pull. Each snags the next one's thread, winds it with the turns that it has left, and lets it go. Some windows have several rows, and your dresser walks from one to the next.
 - **A panel** has three candles, for a true pull, a whole dress and catching nothing else. A perfect window lights all three.
 - **The Cathedral** keeps your panels in this browser, and can save any of them as a picture.
@@ -120,7 +120,7 @@ A rule that's *proved* has been checked by Stet's compiler for every input. A ru
     stet prove
     stet test --scripts
 
-In short, the proofs cover how a mannequin spins and catches, how a window is judged, that every window can be won, the sums behind the advice, and which days are open. The pictures, the words, the controls, the coach in the first shop and saving are only tested, as is the promise of the two greens. That nothing crashes or hangs is only tested too.
+In short, it's proved that a mannequin spins back exactly as far as it was wound, that it catches only what its hand touches, that every window can be dressed perfectly, and that every day can be reached. The pictures, the words, the controls, the coach in the first shop and saving are only tested, as is the promise of the two greens. That nothing crashes or hangs is only tested too.
 
 Most picture tests read the list of panes that the screen paints, and a few read the canvas itself. Tests check when each noise is due, but nobody has listened to them. No real assistive tool has been tried.
 
