@@ -40,7 +40,8 @@ fn bare_click(at_ms: F64) {
   }
 }
 
-// What can end a hold without the player's letting go.
+// What can end a hold without the player's letting go. Looking away is leaving the tab, or opening
+// the Cathedral or the list of days.
 pub type Interruption = looked_away | new_window | frame(at_ms: F64)
 
 // Looking away ends every hold. A bare click's also ends once its pull is over, since it has no key
